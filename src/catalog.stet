@@ -1,0 +1,92 @@
+// The catalog says where each snapshot's pages are, and decides what a write has to copy first.
+// It touches no file: the pager carries out what it decides.
+import ./eviction
+import ./side_area { Move, PageCopy }
+import ./snapshots { Id, Readers, Snapshot, is_needed }
+
+// `first_reader` is the id of the first snapshot that is taken after the page was written.
+pub data LivePage { first_reader: Id, checksum: u32 }
+
+pub type Catalog {
+  pub readonly capacity: Size,
+  pub readonly next_id: Id = 0,
+  pub readonly snapshots: List<Snapshot> = [],
+  pub readonly live: List<LivePage> = [],
+  pub readonly slots: List<PageCopy?> = [],
+}
+
+pub type Refusal = name_taken(Text) | side_area_full(needed: Int, capacity: Size)
+
+// Where a page is, and the checksum that it must have.
+pub data Location { place: Place, checksum: u32 }
+pub type Place = live(page: Size) | side(slot: Size)
+
+// What goes with a write: the copies to make before it, and the snapshots that it cost.
+pub data WritePlan { moves: List<Move>, given_up: List<Snapshot> }
+
+// `capacity` is how many pages the side area may hold.
+pub fn Catalog.new(capacity: Size) -> Catalog { Catalog { capacity } }
+
+pub fn Catalog.take_snapshot(
+  edit self,
+  name: Str,
+  taken: Moment,
+  priority: Int,
+  is_protected: Bool,
+) {
+  if @snapshots.any(snapshot => snapshot.name == name) { fail Refusal.name_taken(name) }
+
+  page_count = @live.size
+  @snapshots.push(Snapshot { id: @next_id, name, taken, page_count, priority, is_protected })
+  @next_id += 1
+}
+
+pub fn Catalog.locate_live(self) -> List<Location> {
+  List.filled_by(@live.size, page => Location {
+    place: :live(page),
+    checksum: @live[page].checksum,
+  })
+}
+
+// Returns where each page of one of this catalog's snapshots is.
+pub fn Catalog.locate(self, snapshot: Snapshot) -> List<Location> {
+  var locations = @locate_live()
+  for slot, entry in @slots {
+    if entry is some(held) and held.readers.has(snapshot.id) {
+      locations[held.page] = Location { place: :side(slot), checksum: held.checksum }
+    }
+  }
+
+  locations.truncate(snapshot.page_count)
+  locations
+}
+
+// Adds a page at the end of the live file. No snapshot has that page, so nothing is copied.
+pub fn Catalog.append(edit self, checksum: u32) {
+  @live.push(LivePage { first_reader: @next_id, checksum })
+}
+
+// Records that these pages are overwritten, given each one's new checksum. If their copies don't
+// fit, it gives up snapshots, or else fails and changes nothing.
+pub fn Catalog.overwrite(edit self, checksums: Map<Size, u32>) -> WritePlan {
+  replaced = checksums.keys().map(page => @copy_of(page))
+  versions = side_area.stored_versions(@slots) + replaced.map(held => held.readers)
+  kept = eviction.choose_survivors(@snapshots, versions, @capacity) else {
+    needed = snapshots.space_needed(versions, @snapshots.filter(one => one.is_protected))
+    fail Refusal.side_area_full(needed, @capacity)
+  }
+
+  given_up = @snapshots.filter(snapshot => not kept.has(snapshot))
+  side_area.free_unneeded(edit @slots, kept)
+  moves = side_area.store(edit @slots, replaced.filter(held => is_needed(held.readers, kept)))
+  @snapshots = kept
+  for page, checksum in checksums { @live[page] = LivePage { first_reader: @next_id, checksum } }
+
+  WritePlan { moves, given_up }
+}
+
+// Returns the copy that would stand for this live page if it were overwritten now.
+fn Catalog.copy_of(self, page: Size) -> PageCopy {
+  readers = Readers { first: @live[page].first_reader, end: @next_id }
+  PageCopy { page, readers, checksum: @live[page].checksum }
+}
