@@ -13,9 +13,16 @@ pub type Catalog {
   pub readonly snapshots: List<Snapshot> = [],
   pub readonly live: List<LivePage> = [],
   pub readonly slots: List<PageCopy?> = [],
+  // The names of the snapshots that were given up, so that whoever asks for one can be told.
+  pub readonly given_up: Set<Text> = Set(),
 }
 
-pub type Refusal = name_taken(Text) | side_area_full(needed: Int, capacity: Size)
+pub type Refusal =
+  | name_taken(Text)
+  | no_such_snapshot(Text)
+  | given_up(Text)
+  | protected(Text)
+  | side_area_full(needed: Int, capacity: Size)
 
 // Where a page is, and the checksum that it must have.
 pub data Location { place: Place, checksum: u32 }
@@ -23,6 +30,9 @@ pub type Place = live(page: Size) | side(slot: Size)
 
 // What goes with a write: the copies to make before it, and the snapshots that it cost.
 pub data WritePlan { moves: List<Move>, given_up: List<Snapshot> }
+
+// How many copies a snapshot reads, and how many of them would be freed if it were dropped.
+pub data Cost { copies: Int, freed: Int }
 
 // `capacity` is how many pages the side area may hold.
 pub fn Catalog.new(capacity: Size) -> Catalog { Catalog { capacity } }
@@ -39,6 +49,48 @@ pub fn Catalog.take_snapshot(
   page_count = @live.size
   @snapshots.push(Snapshot { id: @next_id, name, taken, page_count, priority, is_protected })
   @next_id += 1
+  _ = @given_up.swap_remove(name)
+}
+
+// Returns the snapshot's position in `snapshots`.
+pub fn Catalog.find(self, name: Str) -> Int {
+  if @snapshots.find_where(snapshot => snapshot.name == name) is some(at) { return at }
+  if @given_up.has(name) { fail Refusal.given_up(name) }
+  fail Refusal.no_such_snapshot(name)
+}
+
+pub fn Catalog.set_protection(edit self, name: Str, is_protected: Bool) {
+  at = @find(name)
+  @snapshots[at].is_protected = is_protected
+}
+
+pub fn Catalog.set_priority(edit self, name: Str, priority: Int) {
+  at = @find(name)
+  @snapshots[at].priority = priority
+}
+
+// Returns how many copies were freed. For a snapshot that was given up, it only forgets the name.
+pub fn Catalog.drop(edit self, name: Str) -> Int {
+  if @given_up.swap_remove(name) { return 0 }
+  at = @find(name)
+  if @snapshots[at].is_protected { fail Refusal.protected(name) }
+
+  used_before = @used()
+  _ = @snapshots.remove(at)
+  side_area.free_unneeded(edit @slots, @snapshots)
+  used_before - @used()
+}
+
+// Returns how many copies the side area holds.
+pub fn Catalog.used(self) -> Int { @slots.count(slot => slot is not none) }
+
+// Returns the cost of each of `snapshots`.
+pub fn Catalog.costs(self) -> List<Cost> {
+  versions = side_area.stored_versions(@slots)
+  freed = snapshots.space_freed_by_each(versions, @snapshots)
+  List.filled_by(@snapshots.size, at => {
+    Cost { copies: versions.count(readers => readers.has(@snapshots[at].id)), freed: freed[at] }
+  })
 }
 
 pub fn Catalog.locate_live(self) -> List<Location> {
@@ -77,6 +129,7 @@ pub fn Catalog.overwrite(edit self, checksums: Map<Size, u32>) -> WritePlan {
   }
 
   given_up = @snapshots.filter(snapshot => not kept.has(snapshot))
+  for snapshot in given_up { @given_up.add(snapshot.name) }
   side_area.free_unneeded(edit @slots, kept)
   moves = side_area.store(edit @slots, replaced.filter(held => is_needed(held.readers, kept)))
   @snapshots = kept

@@ -26,7 +26,7 @@ fn Rig.write(edit self, pages: [Size], contents: u32) -> List<Text> {
 }
 
 fn Rig.pages_of(self, name: Str) -> List<u32> {
-  snapshot = @catalog.snapshots.first_where(one => one.name == name) else panic("it's retained")
+  snapshot = @catalog.snapshots[@catalog.find(name)]
   @catalog.locate(snapshot).map(location => {
     contents = match location.place {
       :live(page) => @live[page]
@@ -38,11 +38,9 @@ fn Rig.pages_of(self, name: Str) -> List<u32> {
   })
 }
 
-fn Rig.used(self) -> Int { @catalog.slots.count(slot => slot is not none) }
-
 test "with no snapshot, a write copies nothing" {
   var rig = Rig(0, 2)
-  expect rig.write([0, 1], 7).is_empty() and rig.used() == 0
+  expect rig.write([0, 1], 7).is_empty() and rig.catalog.used() == 0
 }
 
 test "a page is copied only before it's first overwritten" {
@@ -50,7 +48,7 @@ test "a page is copied only before it's first overwritten" {
   rig.snap("a")
   _ = rig.write([1], 7)
   _ = rig.write([1], 8)
-  expect rig.used() == 1 and rig.pages_of("a") == [0, 1]
+  expect rig.catalog.used() == 1 and rig.pages_of("a") == [0, 1]
 }
 
 test "one copy serves several snapshots" {
@@ -59,7 +57,7 @@ test "one copy serves several snapshots" {
   _ = rig.write([0], 7)
   rig.snap("b")
   _ = rig.write([1], 8)
-  expect rig.used() == 2 and rig.pages_of("a") == [0, 1] and rig.pages_of("b") == [7, 1]
+  expect rig.catalog.used() == 2 and rig.pages_of("a") == [0, 1] and rig.pages_of("b") == [7, 1]
 }
 
 test "a page that was added after a snapshot isn't part of it" {
@@ -86,7 +84,7 @@ test "a copy that the write would have made counts toward what a victim frees" {
   rig.append(1)
   rig.snap("b")
   expect rig.write([0, 1], 8) == ["b"]
-  expect rig.used() == 1 and rig.pages_of("a") == [0]
+  expect rig.catalog.used() == 1 and rig.pages_of("a") == [0]
 }
 
 test "a write that a protected snapshot rules out costs no other snapshot" {
@@ -102,4 +100,116 @@ test "two snapshots can't have the same name" {
   var rig = Rig(1, 1)
   rig.snap("a")
   expect rig.snap("a") fails Refusal.name_taken("a")
+}
+
+test "a shared copy is freed with the last snapshot that reads it" {
+  var rig = Rig(9, 2)
+  rig.snap("a")
+  _ = rig.write([0], 7)
+  rig.snap("b")
+  _ = rig.write([1], 8)
+  expect rig.catalog.costs() == [Cost { copies: 2, freed: 1 }, Cost { copies: 1, freed: 0 }]
+  expect rig.catalog.drop("a") == 1 and rig.pages_of("b") == [7, 1]
+  expect rig.catalog.costs() == [Cost { copies: 1, freed: 1 }]
+  expect rig.catalog.drop("b") == 1 and rig.catalog.used() == 0
+}
+
+test "a protected snapshot can't be dropped until it's unprotected" {
+  var rig = Rig(1, 1)
+  rig.snap("a", is_protected: true)
+  expect rig.catalog.drop("a") fails Refusal.protected("a")
+  rig.catalog.set_protection("a", false)
+  expect rig.catalog.drop("a") == 0
+  expect rig.catalog.drop("a") fails Refusal.no_such_snapshot("a")
+}
+
+test "a snapshot that was given up is remembered until it's dropped or its name is used again" {
+  var rig = Rig(0, 1)
+  rig.snap("a")
+  rig.snap("b")
+  expect rig.write([0], 7) == ["a", "b"]
+  expect rig.catalog.find("a") fails Refusal.given_up("a")
+  expect rig.catalog.drop("a") == 0
+  rig.snap("b")
+  expect rig.catalog.given_up.is_empty() and rig.pages_of("b") == [7]
+}
+
+type Few = Size where it <= 3
+
+type Step =
+  | snap(priority: Few, is_protected: Bool)
+  | write(Few, Few)
+  | append
+  | drop(Few)
+  | protect(Few, Bool)
+  | prioritize(Few, Few)
+
+// The model keeps every snapshot whole. No two writes put the same number in a page, so the side
+// area needs one slot for each page and number that some snapshot has and the live file doesn't.
+data WholeSnapshot { name: Text, pages: List<u32>, priority: Int, is_protected: Bool }
+
+fn model_space(kept: [WholeSnapshot], live: [u32]) -> Int {
+  var old_pages = Set<(Int, u32)>()
+  for snapshot in kept {
+    for page, contents in snapshot.pages {
+      if live[page] != contents { old_pages.add((page, contents)) }
+    }
+  }
+
+  old_pages.size
+}
+
+fn check_write(edit rig: Rig, edit model: List<WholeSnapshot>, pages: [Size], contents: u32) {
+  var after = copy rig.live
+  for page in pages { after[page] = contents }
+  capacity = rig.catalog.capacity
+  if model_space(model.filter(one => one.is_protected), after) > capacity {
+    expect rig.write(pages, contents) fails Refusal.side_area_full(_, _)
+    return
+  }
+
+  names = rig.write(pages, contents)
+  victims = model.filter(one => names.has(one.name))
+  model.retain(one => not names.has(one.name))
+  for victim in victims {
+    rivals = model.filter(one => one.is_protected or one.priority >= victim.priority)
+    expect not victim.is_protected and model_space(rivals + [victim], after) > capacity
+  }
+}
+
+test "the catalog agrees with keeping every snapshot whole" (capacity: Few, steps: List<Step>) {
+  var rig = Rig(capacity, 2), model = List<WholeSnapshot>()
+  for number, step in steps {
+    contents = u32(number + 100)
+    match step {
+      :snap(priority, is_protected) => {
+        rig.snap("s{number}", priority, is_protected)
+        model.push(WholeSnapshot { name: "s{number}", pages: rig.live, priority, is_protected })
+      }
+      :write(a, b) =>
+        check_write(edit rig, edit model, [a % rig.live.size, b % rig.live.size], contents)
+      :append => rig.append(contents)
+      :drop(at) => if at < model.size and not model[at].is_protected {
+        before = model_space(model, rig.live)
+        shown = rig.catalog.costs()[at].freed
+        freed = rig.catalog.drop(model.remove(at).name)
+        expect freed == before - model_space(model, rig.live) and freed == shown
+      }
+      :protect(at, is_protected) => if at < model.size {
+        rig.catalog.set_protection(model[at].name, is_protected)
+        model[at].is_protected = is_protected
+      }
+      :prioritize(at, priority) => if at < model.size {
+        rig.catalog.set_priority(model[at].name, priority)
+        model[at].priority = priority
+      }
+    }
+
+    expect rig.catalog.snapshots.size == model.size
+    expect rig.catalog.used() == model_space(model, rig.live) and rig.side.size <= capacity
+    for at, snapshot in model {
+      expect rig.pages_of(snapshot.name) == snapshot.pages
+      expect rig.catalog.costs()[at].copies == model_space([snapshot], rig.live)
+    }
+  }
 }
