@@ -1,5 +1,6 @@
 // The catalog says where each snapshot's pages are, and decides what a write has to copy first.
 // It touches no file: the pager carries out what it decides.
+import bytes { Bytes }
 import ./eviction
 import ./side_area { Move, PageCopy }
 import ./snapshots { Id, Readers, Snapshot, is_needed }
@@ -16,6 +17,8 @@ pub type Catalog {
   // The names of the snapshots that were given up, so that whoever asks for one can be told.
   pub readonly given_up: Set<Text> = Set(),
 }
+
+pub Catalog is Bytes
 
 pub type Refusal =
   | name_taken(Text)

@@ -1,0 +1,38 @@
+// The contents of the catalog file. Replacing that file is what commits a change.
+import bytes { Bytes }
+import crc
+import ./catalog { Catalog }
+
+pub const page_size = 4096
+
+pub type Page = List<u8> where it.size == page_size
+
+// The pending pages are committed, but may be missing or half written in their own files.
+pub data CommitRecord {
+  catalog: Catalog,
+  pending_side: Map<Size, Page> = Map(),  // by slot
+  pending_live: Map<Size, Page> = Map(),  // by page number
+}
+
+CommitRecord is Bytes { is_saved = true }
+
+pub fn checksum(contents: [u8]) -> u32 { crc.crc32c(0, contents) }
+
+pub fn CommitRecord.has_pending(self) -> Bool {
+  not (@pending_side.is_empty() and @pending_live.is_empty())
+}
+
+// The record's bytes are followed by their checksum.
+pub fn CommitRecord.encode(self) -> List<u8> {
+  var encoded = bytes.encode(self)
+  encoded.put_be32(checksum(encoded))
+  encoded
+}
+
+// Returns none if the file is damaged.
+pub fn decode(file: [u8]) -> CommitRecord? {
+  end = file.size - 4
+  expected = try file.be32(end)
+  if checksum(file[..end]) != expected { return none }
+  bytes.try_decode<CommitRecord>(file[..end])
+}

@@ -1,0 +1,139 @@
+// Keeps pages and their snapshots in a folder of three files:
+//
+//     live     the current pages, each of which is overwritten in place
+//     side     copies of overwritten pages, for the snapshots that still read them
+//     catalog  the commit record, which is only ever replaced whole
+//
+// A write commits by saving a record that has the new catalog and every page that's to be written.
+// Only then are the other two files touched, so giving up snapshots, copying and overwriting happen
+// together or not at all. Reads prefer the record's pages, so after a kill they need no repair.
+import io
+import ./catalog { Catalog, Location }
+import ./commit_record { CommitRecord, Page, checksum, page_size }
+import ./snapshots { Snapshot }
+
+pub type StoreError = missing | exists | damaged_catalog | damaged_page(Location)
+
+// An open store. It holds the folder's lock until it's dropped.
+pub type Pager {
+  folder: Path,
+  lock: io.Lock,
+  live: io.File,
+  side: io.File,
+  pub readonly record: CommitRecord,
+}
+
+pub data Changes { overwritten: Map<Size, Page> = Map(), appended: List<Page> = [] }
+
+// `capacity` is how many pages the side area may hold.
+pub fn create(folder: Path, capacity: Size) {
+  io.make_folders(folder)
+  _lock = io.lock("{folder}/")
+  if io.exists("{folder}/catalog") { fail StoreError.exists }
+
+  // Empty files are left from an earlier try. Any others are somebody's data.
+  for name in ["live", "side"] {
+    file = io.open_to_write("{folder}/{name}")
+    if file.size() > 0 { fail StoreError.exists }
+    file.sync()
+  }
+
+  save(folder, CommitRecord { catalog: Catalog.new(capacity) })
+}
+
+// Other readers may have the store open too.
+pub fn open_to_read(folder: Path) -> Pager {
+  if not io.exists("{folder}/catalog") { fail StoreError.missing }
+  lock = io.lock("{folder}/", shared: true)
+  live = io.open("{folder}/live")
+  side = io.open("{folder}/side")
+  Pager { folder, lock, live, side, record: load(folder) }
+}
+
+pub fn open_to_write(folder: Path) -> Pager {
+  if not io.exists("{folder}/catalog") { fail StoreError.missing }
+  lock = io.lock("{folder}/")
+
+  // The last writer may have been killed before its record was durable. If pages were written on
+  // the strength of it, a power cut could bring back an older record that they don't match.
+  io.sync(folder)
+
+  live = io.open_to_write("{folder}/live", create: false)
+  side = io.open_to_write("{folder}/side", create: false)
+  Pager { folder, lock, live, side, record: load(folder) }
+}
+
+fn load(folder: Path) -> CommitRecord {
+  commit_record.decode(io.read("{folder}/catalog")) else fail StoreError.damaged_catalog
+}
+
+fn save(folder: Path, record: CommitRecord) { io.save("{folder}/catalog", record.encode()) }
+
+fn Pager.commit(edit self, take record: CommitRecord) {
+  save(@folder, record)
+  @record = record
+}
+
+pub fn Pager.read(self, location: Location) -> Page {
+  claim if succeeds { checksum(result) == location.checksum }
+
+  found = match location.place {
+    :live(page) => read_page(@live, @record.pending_live, page)
+    :side(slot) => read_page(@side, @record.pending_side, slot)
+  }
+
+  contents = found else fail StoreError.damaged_page(location)
+  if checksum(contents) != location.checksum { fail StoreError.damaged_page(location) }
+  contents
+}
+
+// Returns none if the file ends too soon.
+fn read_page(file: io.File, pending: Map<Size, Page>, number: Size) -> Page? {
+  if pending.get(number) is some(contents) { return copy contents }
+  Page.of(try file.read_exact(number * page_size, page_size))
+}
+
+// Commits a change to the snapshots. `change` must leave the pages alone.
+pub fn Pager.change_snapshots<T: Owned, E>(edit self, change: fn(edit Catalog) -> T fails E) -> T {
+  var record = copy @record
+  answer = change(edit record.catalog)
+  @commit(record)
+  answer
+}
+
+// Commits the changes, and returns the snapshots that were given up for them. Follow it with
+// `checkpoint`.
+pub fn Pager.write(edit self, take changes: Changes) -> List<Snapshot> {
+  @checkpoint()
+  if changes.overwritten.is_empty() and changes.appended.is_empty() { return [] }
+
+  var record = CommitRecord { catalog: @record.catalog }
+  checksums = Map.of_pairs(changes.overwritten.map((page, contents) => (page, checksum(contents))))
+  plan = record.catalog.overwrite(checksums)
+  originals = @record.catalog.locate_live()
+  for move in plan.moves { record.pending_side[move.slot] = @read(originals[move.page]) }
+
+  record.pending_live = take changes.overwritten
+  for contents in take changes.appended {
+    page = record.catalog.live.size
+    record.catalog.append(checksum(contents))
+    record.pending_live[page] = contents
+  }
+
+  @commit(record)
+  plan.given_up
+}
+
+// Puts the pending pages in their files. It's safe to repeat, and if it fails nothing is lost.
+pub fn Pager.checkpoint(edit self) {
+  if not @record.has_pending() { return }
+  write_pages(@side, @record.pending_side)
+  write_pages(@live, @record.pending_live)
+  @commit(CommitRecord { catalog: @record.catalog })
+}
+
+fn write_pages(file: io.File, pages: Map<Size, Page>) {
+  if pages.is_empty() { return }
+  for number, contents in pages { file.write_at(number * page_size, contents) }
+  file.sync()
+}
