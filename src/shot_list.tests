@@ -1,0 +1,89 @@
+import ./shot { Fields }
+
+fn noting(name: Str, note_size: Size) -> Edit {
+  Edit { name, fields: Fields { note: "x".repeat(note_size) } }
+}
+
+fn load(file: [Page]) -> ShotList {
+  var list = ShotList()
+  for contents in file { list.load_page(contents) }
+  list
+}
+
+fn save(list: ShotList, edit file: List<Page>) {
+  changes = list.changes()
+  for number, contents in changes.overwritten { file[number] = contents }
+  file.extend(changes.appended)
+}
+
+// Returns three pages, which hold a and b, c and d, and e and f.
+fn three_pages() -> List<Page> {
+  var list = ShotList()
+  for name in ["a", "b", "c", "d", "e", "f"] { list.set(noting(name, 1400)) }
+  list.changes().appended
+}
+
+test "an edit keeps the fields that it doesn't name" {
+  var list = ShotList()
+  list.set(Edit { name: "a", fields: Fields { artist: "Chloé", frames: 48, note: "flou" } })
+  list.set(Edit { name: "a", fields: Fields { status: "anim", note: "" } })
+  expect list.shots() == [Shot { name: "a", status: "anim", artist: "Chloé", frames: 48 }]
+}
+
+test "a shot that grows a little overwrites only its own page" {
+  var list = load(three_pages())
+  list.set(noting("c", 2000))
+  expect list.changes().overwritten.keys() == [1] and list.changes().appended.is_empty()
+}
+
+test "a shot that outgrows its page moves" {
+  var list = load(three_pages())
+  list.set(noting("c", 3000))
+  expect list.changes().overwritten.keys() == [1] and list.changes().appended.size == 1
+}
+
+test "an edit that changes nothing writes nothing" {
+  var list = load(three_pages())
+  list.set(noting("c", 1400))
+  expect list.changes() == Changes {}
+}
+
+test "a removed shot's room is used again" {
+  var list = load(three_pages())
+  list.remove("d")
+  list.set(noting("g", 1400))
+  expect list.changes().overwritten.keys() == [1] and list.changes().appended.is_empty()
+  expect list.remove("d") fails ListError.no_such_shot("d")
+}
+
+test "a shot may fill a page, and no more" {
+  largest = max_shot_size - (size_of(Shot { name: "a", note: "x".repeat(1000) }) - 1000)
+  var list = ShotList()
+  list.set(noting("a", largest))
+  expect list.set(noting("a", largest + 1)) fails ListError.too_large("a")
+  expect load(list.changes().appended).shots() == [Shot { name: "a", note: "x".repeat(largest) }]
+}
+
+type Key = a | b | c | d | e
+type NoteSize = Size where it <= 4000
+type Step = set(Key, NoteSize) | remove(Key) | reload
+
+test "the pages agree with a plain map" (steps: List<Step>) {
+  var file = List<Page>(), list = ShotList(), model = Map<Text, Size>()
+  for step in steps + [Step.reload] {
+    match step {
+      :set(key, size) => {
+        list.set(noting(key.name, size))
+        model[key.name] = size
+      }
+      :remove(key) => if model.swap_remove(key.name) is not none { list.remove(key.name) }
+      :reload => {
+        save(list, edit file)
+        list = load(file)
+      }
+    }
+
+    expect list.shots()
+      == model.keys().sorted().map(name => Shot { name, note: "x".repeat(model[name]) })
+  }
+}
