@@ -1,5 +1,6 @@
 // One line of the shot list, and an edit to it.
 import bytes { Bytes }
+import cli
 
 // The name of a shot or a snapshot. It has to be possible to type what a listing shows.
 pub type Name = Text
@@ -28,6 +29,8 @@ pub data Fields {
   frames: Size? = none,  // its length
   note: Text? = none,    // any remark
 }
+
+pub Fields is cli.Cli
 
 pub data Edit { name: Name, fields: Fields }
 

@@ -1,0 +1,51 @@
+// The message and the exit code for each way that a command can fail.
+import ./catalog { Refusal }
+import ./pager { StoreError }
+import ./shot_list { ListError, max_shot_size }
+
+pub const refused: u8 = 1
+pub const file_trouble: u8 = 3
+pub const no_room: u8 = 4
+
+pub data Failure { exit_code: u8, message: Text }
+
+fn refuse(take message: Text) -> Failure { Failure { exit_code: refused, message } }
+
+fn damaged(part: Str) -> Failure {
+  Failure { exit_code: file_trouble, message: "{part} is damaged" }
+}
+
+pub fn of_refusal(refusal: Refusal) -> Failure {
+  match refusal {
+    :name_taken(name) => refuse("there's already a snapshot named {name}")
+    :no_such_snapshot(name) => refuse("there's no snapshot named {name}")
+    :given_up(name) => refuse("{name} was given up when the side area was full")
+    :protected(name) => refuse("{name} is protected, so unprotect it first")
+    :side_area_full(needed, capacity) => Failure {
+      exit_code: no_room,
+      message: "the edit is refused: protected snapshots would need "
+        + "{needed.with_noun("page", "pages")}, and the side area holds {capacity}",
+    }
+  }
+}
+
+pub fn of_store(error: StoreError) -> Failure {
+  match error {
+    :missing => refuse("there's no store here: name one with --store, or make one with init")
+    :exists => refuse("the folder already has a store's files")
+    :damaged_catalog => damaged("the catalog")
+    :damaged_page(location) => match location.place {
+      :live(page) => damaged("page {page} of the live file")
+      :side(slot) => damaged("slot {slot} of the side file")
+    }
+  }
+}
+
+pub fn of_list(error: ListError) -> Failure {
+  match error {
+    :no_such_shot(name) => refuse("there's no shot named {name}")
+    :too_large(name) =>
+      refuse("{name} would take over {max_shot_size} bytes, and not fit in a page")
+    :unreadable_page(page) => damaged("page {page} of the shot list")
+  }
+}
