@@ -3,7 +3,7 @@
 import bytes { Bytes }
 import ./eviction
 import ./side_area { Move, PageCopy }
-import ./snapshots { Id, Readers, Snapshot, is_needed }
+import ./snapshots { Id, Readers, Snapshot, is_needed, protected_among }
 
 // `first_reader` is the id of the first snapshot that is taken after the page was written.
 pub data LivePage { first_reader: Id, checksum: u32 }
@@ -87,6 +87,11 @@ pub fn Catalog.drop(edit self, name: Str) -> Int {
 // Returns how many copies the side area holds.
 pub fn Catalog.used(self) -> Int { @slots.count(slot => slot is not none) }
 
+// Returns how many copies would be left if every unprotected snapshot were given up.
+pub fn Catalog.used_by_protected(self) -> Int {
+  snapshots.space_needed(side_area.stored_versions(@slots), protected_among(@snapshots))
+}
+
 // Returns the cost of each of `snapshots`.
 pub fn Catalog.costs(self) -> List<Cost> {
   versions = side_area.stored_versions(@slots)
@@ -127,7 +132,7 @@ pub fn Catalog.overwrite(edit self, checksums: Map<Size, u32>) -> WritePlan {
   replaced = checksums.keys().map(page => @copy_of(page))
   versions = side_area.stored_versions(@slots) + replaced.map(held => held.readers)
   kept = eviction.choose_survivors(@snapshots, versions, @capacity) else {
-    needed = snapshots.space_needed(versions, @snapshots.filter(one => one.is_protected))
+    needed = snapshots.space_needed(versions, protected_among(@snapshots))
     fail Refusal.side_area_full(needed, @capacity)
   }
 

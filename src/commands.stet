@@ -1,7 +1,7 @@
 // What each command does to the store. Each returns the text to print, and has closed the store by
 // then, so that a slow reader of the output holds nobody up.
 import io
-import ./catalog { Location }
+import ./catalog { Catalog, Location }
 import ./pager { Pager }
 import ./reports
 import ./shot { Name }
@@ -14,9 +14,15 @@ fn load_shots(store: Pager, locations: [Location]) -> ShotList {
 }
 
 // Lists the shots with these names, or all of them if there are no names.
-pub fn list_shots(folder: Path, names: [Name]) -> Text {
+pub fn list_shots(folder: Path, names: [Name], snapshot: Name?) -> Text {
   store = pager.open_to_read(folder)
-  shots = load_shots(store, store.record.catalog.locate_live())
+  catalog = store.record.catalog
+  locations = match snapshot {
+    some(name) => catalog.locate(catalog.snapshots[catalog.find(name)])
+    none => catalog.locate_live()
+  }
+
+  shots = load_shots(store, locations)
   if names.is_empty() { return reports.shot_table(shots.shots()) }
   reports.shot_table(names.map(name => copy shots.get(name) else fail ListError.no_such_shot(name)))
 }
@@ -26,12 +32,29 @@ pub fn edit_shots<E>(folder: Path, change: fn(edit ShotList) fails E) -> Text {
   var store = pager.open_to_write(folder)
   var shots = load_shots(store, store.record.catalog.locate_live())
   change(edit shots)
-  _ = store.write(shots.changes())
+  given_up = store.write(shots.changes())
 
   // The edit is committed by now, so this failure isn't the command's.
   store.checkpoint() catch e {
     io.print_error("shots: the edit is saved, but the next one has to put it in place: {e}")
   }
 
+  given_up.map(snapshot => "gave up {snapshot.name} to make room\n").join("")
+}
+
+pub fn list_snapshots(folder: Path) -> Text {
+  store = pager.open_to_read(folder)
+  reports.snapshot_table(store.record.catalog)
+}
+
+pub fn change_snapshots<E>(folder: Path, change: fn(edit Catalog) fails E) -> Text {
+  var store = pager.open_to_write(folder)
+  store.change_snapshots(change)
   ""
+}
+
+pub fn drop_snapshot(folder: Path, name: Str) -> Text {
+  var store = pager.open_to_write(folder)
+  freed = store.change_snapshots((edit catalog) => catalog.drop(name))
+  "freed {freed.with_noun("page", "pages")}\n"
 }

@@ -1,5 +1,5 @@
 // Decides which snapshots to give up when the side area is too small for them all.
-import ./snapshots { Readers, Snapshot, space_freed_by_each, space_needed }
+import ./snapshots { Readers, Snapshot, protected_among, space_freed_by_each, space_needed }
 
 // Returns the snapshots to keep, or none if even the protected ones don't fit. `versions` are all
 // that the side area would have to hold, including those that the write is about to add.
@@ -9,8 +9,7 @@ pub fn choose_survivors(
   versions: [Readers],
   capacity: Size,
 ) -> List<Snapshot>? {
-  protected = snapshots.filter(snapshot => snapshot.is_protected)
-  if space_needed(versions, protected) > capacity { return none }
+  if space_needed(versions, protected_among(snapshots)) > capacity { return none }
 
   var kept = copy snapshots, victims = List<Snapshot>()
   while space_needed(versions, kept) > capacity {

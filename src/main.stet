@@ -16,17 +16,34 @@ data Options {
 }
 
 type Command =
-  | init(InitOptions)        // make an empty store
+  | init(InitOptions)  // make an empty store
   | set(shot: Name, Fields)  // add a shot, or change some of its fields
-  | remove(shot: Name)       // remove a shot
-  | list(shots: List<Name>)  // show these shots, or all of them
+  | remove(shot: Name)  // remove a shot
+  | list(shots: List<Name>, ListOptions)  // show these shots, or all of them
+  | snapshot(name: Name, SnapshotOptions)  // keep the shot list as it stands now
+  | snapshots  // show the snapshots, and what each costs
+  | protect(snapshot: Name)  // refuse edits rather than give up this snapshot
+  | unprotect(snapshot: Name)  // let a snapshot be given up or dropped
+  | priority(snapshot: Name, priority: Int)  // change a snapshot's priority
+  | drop(snapshot: Name)  // delete a snapshot, and free the copies that only it needs
 
 data InitOptions {
   side_pages: Size = 256,  // how many pages of 4 KiB the side area may hold
 }
 
+data ListOptions {
+  at: Name?,  // show them as they stood in this snapshot
+}
+
+data SnapshotOptions {
+  priority: Int = 0,  // snapshots with a lower priority are given up first
+  protect: Bool,      // refuse edits rather than give up this snapshot
+}
+
 Options is cli.Cli { store as "--store DIR", command as "COMMAND" }
 InitOptions is cli.Cli
+ListOptions is cli.Cli { at as "--at SNAPSHOT" }
+SnapshotOptions is cli.Cli
 
 // Returns the text to print.
 fn run(options: Options) -> Text {
@@ -39,7 +56,18 @@ fn run(options: Options) -> Text {
     :set(name, fields) =>
       commands.edit_shots(folder, (edit shots) => shots.set(Edit { name, fields }))
     :remove(name) => commands.edit_shots(folder, (edit shots) => shots.remove(name))
-    :list(names) => commands.list_shots(folder, names)
+    :list(names, list) => commands.list_shots(folder, names, list.at)
+    :snapshot(name, snapshot) => commands.change_snapshots(folder, (edit catalog) => {
+      catalog.take_snapshot(name, Clock.now(), snapshot.priority, snapshot.protect)
+    })
+    :snapshots => commands.list_snapshots(folder)
+    :protect(name) =>
+      commands.change_snapshots(folder, (edit catalog) => catalog.set_protection(name, true))
+    :unprotect(name) =>
+      commands.change_snapshots(folder, (edit catalog) => catalog.set_protection(name, false))
+    :priority(name, priority) =>
+      commands.change_snapshots(folder, (edit catalog) => catalog.set_priority(name, priority))
+    :drop(name) => commands.drop_snapshot(folder, name)
   }
 }
 

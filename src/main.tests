@@ -33,6 +33,85 @@ test "shots are added, edited, listed and removed" with scenarios {
   })
 }
 
+// Makes a store in which the shots a, b and c have a page each.
+fn init_three_pages(side_pages: Int) {
+  _ = ok("init --side-pages {side_pages}")
+  for name in ["a", "b", "c"] { _ = ok("set {name} --note {"x".repeat(2000)}") }
+}
+
+test "a snapshot shows the list as it stood" with scenarios {
+  with_tool(() => {
+    _ = ok("init")
+    _ = ok("snapshot empty")
+    _ = ok("set a --status layout")
+    _ = ok("set b")
+    reviewed = ok("list")
+    _ = ok("snapshot 'revue 1'")
+    _ = ok("set a --status anim")
+    _ = ok("remove b")
+    _ = ok("set c")
+    expect ok("list --at 'revue 1'") == reviewed and ok("list") != reviewed
+    expect ok("list --at empty").lines().size == 1
+    expect run_command("list c --at 'revue 1'") == failure(1, "there's no shot named c")
+    expect run_command("list --at other") == failure(1, "there's no snapshot named other")
+    expect run_command("snapshot empty") == failure(1, "there's already a snapshot named empty")
+  })
+}
+
+test "the table shows what each snapshot costs, and a drop frees that" with scenarios {
+  with_tool(() => {
+    init_three_pages(8)
+    _ = ok("snapshot r1 --priority -2")
+    _ = ok("set a --frames 1")
+    _ = ok("snapshot r2 --protect")
+    _ = ok("set b --frames 1")
+    _ = ok("set c --frames 1")
+    expect ok("snapshots") == """
+      snapshot  taken (UTC)       protected  priority  copies  shared  frees
+      r1        2027-03-01 09:00  no               -2       3       2      1
+      r2        2027-03-01 09:00  yes               0       2       2      0
+      side area: 3 of 8 pages used, 2 by protected snapshots
+
+      """
+    expect ok("drop r1") == "freed 1 page\n"
+    expect run_command("drop r2") == failure(1, "r2 is protected, so unprotect it first")
+    _ = ok("unprotect r2")
+    expect ok("drop r2") == "freed 2 pages\n"
+  })
+}
+
+test "a full side area costs the snapshot with the lowest priority" with scenarios {
+  with_tool(() => {
+    init_three_pages(1)
+    _ = ok("snapshot r1")
+    _ = ok("set a --frames 1")
+    _ = ok("snapshot r2")
+    _ = ok("priority r2 -1")
+    expect ok("set a --frames 2") == "gave up r2 to make room\n"
+    expect run_command("list --at r2") == failure(1, "r2 was given up when the side area was full")
+    expect ok("snapshots").ends_with("given up: r2\n")
+  })
+}
+
+test "an edit is refused rather than give up a protected snapshot" with scenarios {
+  with_tool(() => {
+    init_three_pages(1)
+    _ = ok("snapshot r1")
+    _ = ok("protect r1")
+    _ = ok("set a --frames 1")
+    before = (ok("list"), ok("snapshots"))
+    expect run_command("set b --frames 1") == failure(
+      4,
+      "the edit is refused: protected snapshots would need 2 pages, and the side area holds 1",
+    )
+    expect (ok("list"), ok("snapshots")) == before
+
+    // These need no new copy.
+    _ = ok("set a --frames 2")
+    _ = ok("set b --frames 0")
+  })
+}
+
 test "a store has to be made once, and only once" with scenarios {
   with_tool(() => {
     expect run_command("--store film set a")

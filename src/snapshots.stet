@@ -15,6 +15,10 @@ pub data Snapshot {
   is_protected: Bool,
 }
 
+pub fn protected_among(snapshots: [Snapshot]) -> List<Snapshot> {
+  snapshots.filter(snapshot => snapshot.is_protected)
+}
+
 // The ids from `first` up to, but not including, `end`.
 pub data Readers { first: Id, end: Id }
 
