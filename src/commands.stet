@@ -6,6 +6,7 @@ import ./pager { Pager }
 import ./reports
 import ./shot { Name }
 import ./shot_list { ListError, ShotList }
+import ./spreadsheet
 
 fn load_shots(store: Pager, locations: [Location]) -> ShotList {
   var shots = ShotList()
@@ -40,6 +41,11 @@ pub fn edit_shots<E>(folder: Path, change: fn(edit ShotList) fails E) -> Text {
   }
 
   given_up.map(snapshot => "gave up {snapshot.name} to make room\n").join("")
+}
+
+pub fn import_shots(folder: Path, file: Path) -> Text {
+  edits = spreadsheet.read_edits(io.read_text(file))
+  edit_shots(folder, (edit shots) => for change in edits { shots.set(change) })
 }
 
 pub fn list_snapshots(folder: Path) -> Text {

@@ -2,6 +2,7 @@
 import ./catalog { Refusal }
 import ./pager { StoreError }
 import ./shot_list { ListError, max_shot_size }
+import ./spreadsheet { BadSheet }
 
 pub const refused: u8 = 1
 pub const file_trouble: u8 = 3
@@ -49,3 +50,5 @@ pub fn of_list(error: ListError) -> Failure {
     :unreadable_page(page) => damaged("page {page} of the shot list")
   }
 }
+
+pub fn of_sheet(error: BadSheet) -> Failure { refuse("line {error.line}: {error.problem}") }

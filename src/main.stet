@@ -8,6 +8,7 @@ import ./failures { Failure }
 import ./pager { StoreError }
 import ./shot { Edit, Fields, Name }
 import ./shot_list { ListError }
+import ./spreadsheet { BadSheet }
 
 // Keeps a shot list, and snapshots of how it stood at each review.
 data Options {
@@ -19,6 +20,7 @@ type Command =
   | init(InitOptions)  // make an empty store
   | set(shot: Name, Fields)  // add a shot, or change some of its fields
   | remove(shot: Name)  // remove a shot
+  | import_csv(file: cli.File)  // set many shots from a CSV file, as one edit
   | list(shots: List<Name>, ListOptions)  // show these shots, or all of them
   | snapshot(name: Name, SnapshotOptions)  // keep the shot list as it stands now
   | snapshots  // show the snapshots, and what each costs
@@ -41,6 +43,7 @@ data SnapshotOptions {
 }
 
 Options is cli.Cli { store as "--store DIR", command as "COMMAND" }
+Command is cli.Cli { import_csv as "import" }
 InitOptions is cli.Cli
 ListOptions is cli.Cli { at as "--at SNAPSHOT" }
 SnapshotOptions is cli.Cli
@@ -56,6 +59,7 @@ fn run(options: Options) -> Text {
     :set(name, fields) =>
       commands.edit_shots(folder, (edit shots) => shots.set(Edit { name, fields }))
     :remove(name) => commands.edit_shots(folder, (edit shots) => shots.remove(name))
+    :import_csv(file) => commands.import_shots(folder, file.path())
     :list(names, list) => commands.list_shots(folder, names, list.at)
     :snapshot(name, snapshot) => commands.change_snapshots(folder, (edit catalog) => {
       catalog.take_snapshot(name, Clock.now(), snapshot.priority, snapshot.protect)
@@ -82,6 +86,7 @@ fn main() -> u8 {
       Refusal(refusal) => failures.of_refusal(refusal)
       StoreError(error) => failures.of_store(error)
       ListError(error) => failures.of_list(error)
+      BadSheet(error) => failures.of_sheet(error)
       io.Error(error) => Failure { exit_code: failures.file_trouble, message: "{error}" }
     })
   }

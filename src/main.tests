@@ -1,5 +1,5 @@
 // These tests run the real main on a simulated machine.
-import server/scenarios { CommandResult, run_command, start_command }
+import server/scenarios { CommandResult, run_command, start_command, write_file }
 
 fn with_tool(scene: fn()) { scenarios.run(main, autostart: false, scene) }
 
@@ -109,6 +109,26 @@ test "an edit is refused rather than give up a protected snapshot" with scenario
     // These need no new copy.
     _ = ok("set a --frames 2")
     _ = ok("set b --frames 0")
+  })
+}
+
+test "an import is one edit, which happens whole or not at all" with scenarios {
+  with_tool(() => {
+    init_three_pages(1)
+    _ = ok("snapshot r1 --protect")
+    before = ok("list")
+    write_file("bad.csv", "shot;frames\na;1\nb;many\n")
+    expect run_command("import bad.csv")
+      == failure(1, "line 3: frames must be a whole number, from 0 up")
+    write_file("two-pages.csv", "shot;frames\na;1\nb;2\n")
+    expect run_command("import two-pages.csv").exit_code == 4
+    expect run_command("import missing.csv").exit_code == 3
+    expect ok("list") == before
+
+    // The row for b changes nothing, so it needs no copy.
+    write_file("one-page.csv", "shot;frames\na;111\nb;0\n")
+    _ = ok("import one-page.csv")
+    expect ok("list a").contains("111") and ok("list --at r1") == before
   })
 }
 

@@ -1,0 +1,69 @@
+// Reads edits from a CSV file, with a row for each shot.
+import csv
+import ./shot { Edit, Fields, Name }
+
+const columns: List<Text> = ["shot", "status", "artist", "frames", "note"]
+
+pub data BadSheet { line: Int, problem: Text }
+
+// A column that's left out leaves that field alone, and an empty cell clears it. The separator is
+// guessed, since French spreadsheets use semicolons.
+pub fn read_edits(text: Str) -> List<Edit> {
+  read_rows(text) catch csv.ParseError(error) {
+    fail BadSheet { line: error.line, problem: "{error.kind.message()}" }
+  }
+}
+
+fn read_rows(text: Str) -> List<Edit> {
+  var reader = csv.named_reader(text, csv.guess_separator(text))
+  check_header(reader.names)
+
+  var edits = List<Edit>(), seen = Set<Text>()
+  while reader.next() {
+    if reader.row.all(cell => cell.is_blank()) { continue }
+    change = read_row(reader)
+    if seen.has(change.name) {
+      fail BadSheet { line: reader.line, problem: "{change.name} is listed twice" }
+    }
+
+    seen.add(change.name)
+    edits.push(change)
+  }
+
+  edits
+}
+
+// A misspelled column is refused, since its edits would otherwise be lost without a word.
+fn check_header(names: [Text]) {
+  if names.first_where(name => not columns.has(name)) is some(unknown) {
+    fail BadSheet { line: 1, problem: "the column '{unknown}' isn't one of {columns.join(", ")}" }
+  }
+
+  if not names.has("shot") {
+    fail BadSheet { line: 1, problem: "there's no column named shot" }
+  }
+}
+
+fn read_row(reader: csv.Reader) -> Edit {
+  cell = reader.get("shot") else panic("the header was checked")
+  name = Name.of(copy cell.trim())
+    else fail BadSheet { line: reader.line, problem: "the shot has no usable name" }
+
+  var fields = Fields {
+    status: reader.get("status"),
+    artist: reader.get("artist"),
+    note: reader.get("note"),
+  }
+
+  if reader.get("frames") is some(frames) {
+    fields.frames = parse_frames(frames)
+      else fail BadSheet { line: reader.line, problem: "frames must be a whole number, from 0 up" }
+  }
+
+  Edit { name, fields }
+}
+
+fn parse_frames(cell: Str) -> Size? {
+  if cell.is_blank() { return 0 }
+  Size.of(try cell.trim().to_int())
+}
