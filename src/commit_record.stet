@@ -7,19 +7,18 @@ pub const page_size = 4096
 
 pub type Page = List<u8> where it.size == page_size
 
-// The pending pages are committed, but may be missing or half written in their own files.
-pub data CommitRecord {
-  catalog: Catalog,
-  pending_side: Map<Size, Page> = Map(),  // by slot
-  pending_live: Map<Size, Page> = Map(),  // by page number
-}
+// Pages that are committed, but may be missing or half written in their own file. `old_count` is
+// how many pages that file had before, and every page past those is pending.
+pub data Pending { old_count: Size = 0, pages: Map<Size, Page> = Map() }
+
+pub data CommitRecord { catalog: Catalog, side: Pending = Pending {}, live: Pending = Pending {} }
 
 CommitRecord is Bytes { is_saved = true }
 
 pub fn checksum(contents: [u8]) -> u32 { crc.crc32c(0, contents) }
 
 pub fn CommitRecord.has_pending(self) -> Bool {
-  not (@pending_side.is_empty() and @pending_live.is_empty())
+  not (@side.pages.is_empty() and @live.pages.is_empty())
 }
 
 // The record's bytes are followed by their checksum.

@@ -8,8 +8,8 @@ fn sample() -> CommitRecord {
 
 test "a record reads back, with its pending pages" {
   var record = sample()
-  record.pending_side[0] = List.filled(page_size, u8(1))
-  record.pending_live[0] = List.filled(page_size, u8(2))
+  record.side.pages[0] = List.filled(page_size, u8(1))
+  record.live.pages[0] = List.filled(page_size, u8(2))
   expect decode(record.encode()) == record
 }
 

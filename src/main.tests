@@ -1,5 +1,9 @@
 // These tests run the real main on a simulated machine.
-import server/scenarios { CommandResult, run_command, start_command, write_file }
+import tasks
+import server/scenarios {
+  CommandResult, check_all_or_nothing, check_concurrent, power_loss, run_command, start_command,
+  write_file,
+}
 
 fn with_tool(scene: fn()) { scenarios.run(main, autostart: false, scene) }
 
@@ -161,5 +165,118 @@ test "a reader that goes away ends the tool with 141" with scenarios {
     process = start_command("list")
     process.close_output()
     expect process.wait_for_exit(1m) == 141
+  })
+}
+
+// Fills a side area of two pages. `change.csv` then has to give up r1 and reuse its slot, overwrite
+// a page that r2 and r3 share, and add a page.
+fn init_full_store() {
+  init_three_pages(2)
+  _ = ok("snapshot r1")
+  _ = ok("set a --frames 1")
+  _ = ok("snapshot r2 --protect")
+  _ = ok("set b --frames 1")
+  _ = ok("snapshot r3")
+  write_file("change.csv", "shot;note\nc;changed\nd;{"y".repeat(3050)}\n")
+}
+
+const every_read: List<Text> = [
+  "list",
+  "list --at r1",
+  "list --at r2",
+  "list --at r3",
+  "list --at r4",
+]
+
+test "the full store's change does all that the fault tests need it to" with scenarios {
+  with_tool(() => {
+    init_full_store()
+    expect ok("import change.csv") == "gave up r1 to make room\n"
+    expect scenarios.read_file_bytes("shots.store/live")?.size == 4 * 4096
+    expect scenarios.read_file_bytes("shots.store/side")?.size == 2 * 4096
+  })
+}
+
+test "whatever fails, an edit and its eviction happen together or not at all" with scenarios {
+  with_tool(() => {
+    init_full_store()
+    check_all_or_nothing("import change.csv", reads: every_read + ["snapshots"])
+  })
+}
+
+test "whatever fails, a snapshot is dropped whole" with scenarios {
+  with_tool(() => {
+    init_full_store()
+    check_all_or_nothing("drop r1", reads: every_read + ["snapshots"])
+  })
+}
+
+test "whatever fails, a snapshot is taken whole" with scenarios {
+  with_tool(() => {
+    init_full_store()
+
+    // The table of snapshots isn't compared, since a second try rightly shows a later time.
+    check_all_or_nothing("snapshot r4", reads: every_read)
+  })
+}
+
+test "whatever fails, a store is made whole or can be made again" with scenarios {
+  with_tool(() => check_all_or_nothing("init", reads: ["list", "snapshots"]))
+}
+
+test "a protected snapshot outlasts faults in several commands, and a power cut" with scenarios {
+  with_tool(() => {
+    init_full_store()
+    reviewed = ok("list --at r2")
+    last = simulate(() => {
+      _ = run_command("import change.csv")
+      _ = run_command("drop r3")
+      run_command("set b --frames 777")
+    })
+
+    power_loss()
+    expect ok("list --at r2") == reviewed
+    if last.exit_code == 0 { expect ok("list b").contains("777") }
+    _ = ok("set c --frames 2")
+    expect ok("list --at r2") == reviewed
+  })
+}
+
+test "a new page isn't lost because its first sync failed" with scenarios {
+  with_tool(() => {
+    init_full_store()
+    simulate(replay: "error(Disk.sync_yielding, 5, failed(other))", () => {
+      expect run_command("import change.csv").stderr.contains("the edit is saved")
+      _ = ok("set b --frames 777")
+    })
+
+    power_loss()
+    expect ok("list d").contains("yyy")
+  })
+}
+
+table Rival      | arguments: Str {
+  edit_shot      | "set c --frames 5"
+  read_live      | "list"
+  read_victim    | "list --at r1"
+  protect_victim | "protect r1"
+  drop_victim    | "drop r1"
+  take_snapshot  | "snapshot r4"
+}
+
+test "two commands at once act as if one ran after the other" with scenarios {
+  rival = each(Rival.all).arguments
+  (first, second) = each(("import change.csv", rival), (rival, "import change.csv"))
+  with_tool(() => {
+    init_full_store()
+    check_concurrent(first, second, reads: every_read)
+  })
+}
+
+test "no edit is lost when several coordinators write at once" with scenarios {
+  with_tool(() => {
+    _ = ok("init")
+    _ = simulate(only: [], () => tasks.map_index(3, number => ok("set s{number}")))
+    expect ok("list").lines().size == 4
   })
 }

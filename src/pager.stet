@@ -9,7 +9,7 @@
 // together or not at all. Reads prefer the record's pages, so after a kill they need no repair.
 import io
 import ./catalog { Catalog, Location }
-import ./commit_record { CommitRecord, Page, checksum, page_size }
+import ./commit_record { CommitRecord, Page, Pending, checksum, page_size }
 import ./snapshots { Snapshot }
 
 pub type StoreError = missing | exists | damaged_catalog | damaged_page(Location)
@@ -78,8 +78,8 @@ pub fn Pager.read(self, location: Location) -> Page {
   claim if succeeds { checksum(result) == location.checksum }
 
   found = match location.place {
-    :live(page) => read_page(@live, @record.pending_live, page)
-    :side(slot) => read_page(@side, @record.pending_side, slot)
+    :live(page) => read_page(@live, @record.live, page)
+    :side(slot) => read_page(@side, @record.side, slot)
   }
 
   contents = found else fail StoreError.damaged_page(location)
@@ -88,8 +88,8 @@ pub fn Pager.read(self, location: Location) -> Page {
 }
 
 // Returns none if the file ends too soon.
-fn read_page(file: io.File, pending: Map<Size, Page>, number: Size) -> Page? {
-  if pending.get(number) is some(contents) { return copy contents }
+fn read_page(file: io.File, pending: Pending, number: Size) -> Page? {
+  if pending.pages.get(number) is some(contents) { return copy contents }
   Page.of(try file.read_exact(number * page_size, page_size))
 }
 
@@ -107,17 +107,22 @@ pub fn Pager.write(edit self, take changes: Changes) -> List<Snapshot> {
   @checkpoint()
   if changes.overwritten.is_empty() and changes.appended.is_empty() { return [] }
 
-  var record = CommitRecord { catalog: @record.catalog }
+  var record = CommitRecord {
+    catalog: @record.catalog,
+    side: Pending { old_count: @record.catalog.slots.size },
+    live: Pending { old_count: @record.catalog.live.size },
+  }
+
   checksums = Map.of_pairs(changes.overwritten.map((page, contents) => (page, checksum(contents))))
   plan = record.catalog.overwrite(checksums)
   originals = @record.catalog.locate_live()
-  for move in plan.moves { record.pending_side[move.slot] = @read(originals[move.page]) }
+  for move in plan.moves { record.side.pages[move.slot] = @read(originals[move.page]) }
 
-  record.pending_live = take changes.overwritten
+  record.live.pages = take changes.overwritten
   for contents in take changes.appended {
     page = record.catalog.live.size
     record.catalog.append(checksum(contents))
-    record.pending_live[page] = contents
+    record.live.pages[page] = contents
   }
 
   @commit(record)
@@ -127,13 +132,19 @@ pub fn Pager.write(edit self, take changes: Changes) -> List<Snapshot> {
 // Puts the pending pages in their files. It's safe to repeat, and if it fails nothing is lost.
 pub fn Pager.checkpoint(edit self) {
   if not @record.has_pending() { return }
-  write_pages(@side, @record.pending_side)
-  write_pages(@live, @record.pending_live)
+  write_pages(@side, @record.side)
+  write_pages(@live, @record.live)
   @commit(CommitRecord { catalog: @record.catalog })
 }
 
-fn write_pages(file: io.File, pages: Map<Size, Page>) {
-  if pages.is_empty() { return }
-  for number, contents in pages { file.write_at(number * page_size, contents) }
+fn write_pages(file: io.File, pending: Pending) {
+  if pending.pages.is_empty() { return }
+
+  // If an earlier try grew the file and its sync failed, that space may never reach the disk, even
+  // if it's written again. So it's cut off first.
+  old_size = pending.old_count * page_size
+  if file.size() > old_size { file.resize(old_size) }
+
+  for number, contents in pending.pages { file.write_at(number * page_size, contents) }
   file.sync()
 }
