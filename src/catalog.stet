@@ -25,6 +25,7 @@ pub type Refusal =
   | no_such_snapshot(Text)
   | given_up(Text)
   | protected(Text)
+  | would_shrink(capacity: Size)
   | side_area_full(needed: Int, capacity: Size)
 
 // Where a page is, and the checksum that it must have.
@@ -82,6 +83,12 @@ pub fn Catalog.drop(edit self, name: Str) -> Int {
   _ = @snapshots.remove(at)
   side_area.free_unneeded(edit @slots, @snapshots)
   used_before - @used()
+}
+
+// Raises the side area's limit.
+pub fn Catalog.grow(edit self, capacity: Size) {
+  if capacity < @capacity { fail Refusal.would_shrink(@capacity) }
+  @capacity = capacity
 }
 
 // Returns how many copies the side area holds.

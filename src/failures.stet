@@ -22,10 +22,12 @@ pub fn of_refusal(refusal: Refusal) -> Failure {
     :no_such_snapshot(name) => refuse("there's no snapshot named {name}")
     :given_up(name) => refuse("{name} was given up when the side area was full")
     :protected(name) => refuse("{name} is protected, so unprotect it first")
+    :would_shrink(capacity) => refuse("the side area's limit is {capacity}, and can't be lowered")
     :side_area_full(needed, capacity) => Failure {
       exit_code: no_room,
       message: "the edit is refused: protected snapshots would need "
-        + "{needed.with_noun("page", "pages")}, and the side area holds {capacity}",
+        + "{needed.with_noun("page", "pages")}, and the side area holds {capacity}. "
+        + "Grow it, or unprotect a snapshot",
     }
   }
 }

@@ -28,6 +28,7 @@ type Command =
   | unprotect(snapshot: Name)  // let a snapshot be given up or dropped
   | priority(snapshot: Name, priority: Int)  // change a snapshot's priority
   | drop(snapshot: Name)  // delete a snapshot, and free the copies that only it needs
+  | grow(side_pages: Size)  // raise the side area's limit to this many pages
 
 data InitOptions {
   side_pages: Size = 256,  // how many pages of 4 KiB the side area may hold
@@ -72,6 +73,7 @@ fn run(options: Options) -> Text {
     :priority(name, priority) =>
       commands.change_snapshots(folder, (edit catalog) => catalog.set_priority(name, priority))
     :drop(name) => commands.drop_snapshot(folder, name)
+    :grow(pages) => commands.change_snapshots(folder, (edit catalog) => catalog.grow(pages))
   }
 }
 

@@ -106,13 +106,27 @@ test "an edit is refused rather than give up a protected snapshot" with scenario
     before = (ok("list"), ok("snapshots"))
     expect run_command("set b --frames 1") == failure(
       4,
-      "the edit is refused: protected snapshots would need 2 pages, and the side area holds 1",
+      "the edit is refused: protected snapshots would need 2 pages, and the side area holds 1. "
+        + "Grow it, or unprotect a snapshot",
     )
     expect (ok("list"), ok("snapshots")) == before
 
     // These need no new copy.
     _ = ok("set a --frames 2")
     _ = ok("set b --frames 0")
+  })
+}
+
+test "growing the side area lets a refused edit through" with scenarios {
+  with_tool(() => {
+    init_three_pages(0)
+    before = ok("list")
+    _ = ok("snapshot r1 --protect")
+    expect run_command("remove a").exit_code == 4
+    _ = ok("grow 1")
+    _ = ok("remove a")
+    expect ok("list --at r1") == before
+    expect run_command("grow 0") == failure(1, "the side area's limit is 1, and can't be lowered")
   })
 }
 
