@@ -26,5 +26,20 @@ expect_exit 0 "$PROGRAM" set SH010 --status layout --artist Chloé
 expect_exit 0 "$PROGRAM" list
 expect_text out 'SH010  layout  Chloé'
 
+cp out reviewed
+expect_exit 0 "$PROGRAM" snapshot first --protect
+expect_exit 0 "$PROGRAM" set SH010 --status anim
+expect_exit 0 "$PROGRAM" snapshot second --protect
+expect_exit 4 "$PROGRAM" set SH010 --status approved
+expect_exit 0 "$PROGRAM" unprotect second
+expect_exit 0 "$PROGRAM" set SH010 --status approved
+expect_text out 'gave up second'
+expect_exit 0 "$PROGRAM" list --at first
+cmp reviewed out
+
+printf 'junk' | dd of=shots.store/side bs=1 seek=20 conv=notrunc 2> /dev/null
+expect_exit 3 "$PROGRAM" list --at first
+expect_text err 'slot 0 of the side file is damaged'
+
 expect_exit 0 "$PROGRAM" --help
 expect_text out usage
