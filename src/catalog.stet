@@ -3,7 +3,7 @@
 import bytes { Bytes }
 import ./eviction
 import ./side_area { Move, PageCopy }
-import ./snapshots { Id, Readers, Snapshot, is_needed, protected_among }
+import ./snapshots { Id, Readers, Snapshot, in_order, is_needed, protected_among }
 
 // `first_reader` is the id of the first snapshot that is taken after the page was written.
 pub data LivePage { first_reader: Id, checksum: u32 }
@@ -17,6 +17,7 @@ pub type Catalog {
   // The names of the snapshots that were given up, so that whoever asks for one can be told.
   pub readonly given_up: Set<Text> = Set(),
 }
+  claim in_order(@snapshots) and every snapshot in @snapshots { snapshot.id < @next_id }
 
 pub Catalog is Bytes
 

@@ -1,38 +1,85 @@
 // Decides which snapshots to give up when the side area is too small for them all.
-import ./snapshots { Readers, Snapshot, protected_among, space_freed_by_each, space_needed }
+import ./snapshots {
+  Readers, Snapshot, in_order, protected_among, space, space_freed_by_each, space_needed,
+}
+
+// How many slots it would take to keep `victim` too, if all that ranks below it were given up.
+pub spec fn space_to_spare(versions: [Readers], kept: [Snapshot], victim: Snapshot) -> Int {
+  versions.count(
+    readers => readers.has(victim.id) or any other in kept {
+      (other.is_protected or other.priority >= victim.priority) and readers.has(other.id)
+    }
+  )
+}
 
 // Returns the snapshots to keep, or none if even the protected ones don't fit. `versions` are all
 // that the side area would have to hold, including those that the write is about to add.
-// `snapshots` must be in order of id, and so is the result.
 pub fn choose_survivors(
   snapshots: [Snapshot],
   versions: [Readers],
   capacity: Size,
 ) -> List<Snapshot>? {
+  proved require in_order(snapshots)
+  claim (result is none) == (space(versions, protected_among(snapshots)) > capacity)
+  claim if result is some(kept) { in_order(kept) and space(versions, kept) <= capacity }
+  claim if result is some(kept) {
+    every snapshot in kept { snapshots.has(snapshot) }
+  }
+
+  // A snapshot goes only if it's unprotected, and giving up every lower priority wouldn't save it.
+  claim if result is some(kept) {
+    every snapshot in snapshots {
+      kept.has(snapshot)
+        or (not snapshot.is_protected and space_to_spare(versions, kept, snapshot) > capacity)
+    }
+  }
+
   if space_needed(versions, protected_among(snapshots)) > capacity { return none }
 
   var kept = copy snapshots, victims = List<Snapshot>()
   while space_needed(versions, kept) > capacity {
+    invariant in_order(kept)
+    invariant every snapshot in kept { snapshots.has(snapshot) }
+    invariant every victim in victims { snapshots.has(victim) and not victim.is_protected }
+    invariant every snapshot in snapshots { kept.has(snapshot) or victims.has(snapshot) }
+    invariant every victim in victims {
+      every other in kept { can_follow(victim, other) }
+    }
+
+    invariant every i in 0..victims.size {
+      every j in 0..i { can_follow(victims[j], victims[i]) }
+    }
+
     victims.push(kept.remove(next_victim(kept, versions)))
   }
 
-  // A later victim may have freed enough without an earlier one, so each gets another chance, the
-  // most valued first.
-  for victim in reverse victims {
-    spared = with_snapshot(kept, victim)
-    if space_needed(versions, spared) <= capacity { kept = spared }
-  }
-
+  spare_victims(edit kept, victims, versions, capacity)
   kept
+}
+
+// Whether `other` may still be there after `victim` has gone.
+spec fn can_follow(victim: Snapshot, other: Snapshot) -> Bool {
+  other.id != victim.id and (other.is_protected or other.priority >= victim.priority)
 }
 
 // Returns the position of the unprotected snapshot with the lowest priority. Among equals it's the
 // one that frees the most, and then the oldest. One that frees nothing can be chosen, since
 // snapshots that share all their copies only free them together.
 fn next_victim(kept: [Snapshot], versions: [Readers]) -> Int {
+  proved require in_order(kept)
+  claim 0 <= result < kept.size and not kept[result].is_protected
+  claim every other in kept {
+    other.is_protected or other.priority >= kept[result].priority
+  }
+
   freed = space_freed_by_each(versions, kept)
   var victim: Int? = none
   for at, snapshot in kept {
+    invariant if victim is some(best) { 0 <= best < at and not kept[best].is_protected }
+    invariant every i in 0..at {
+      kept[i].is_protected or (victim is some(best) and kept[i].priority >= kept[best].priority)
+    }
+
     if snapshot.is_protected { continue }
     if victim is some(best) {
       if (snapshot.priority, -freed[at]) >= (kept[best].priority, -freed[best]) { continue }
@@ -44,8 +91,71 @@ fn next_victim(kept: [Snapshot], versions: [Readers]) -> Int {
   victim else panic("the protected snapshots fit by themselves")
 }
 
+// A later victim may have freed enough without an earlier one, so each gets another chance, the
+// most valued first.
+fn spare_victims(
+  edit kept: List<Snapshot>,
+  victims: [Snapshot],
+  versions: [Readers],
+  capacity: Size,
+) {
+  proved require in_order(kept) and space(versions, kept) <= capacity
+  proved require every victim in victims {
+    every other in kept { can_follow(victim, other) }
+  }
+
+  proved require every i in 0..victims.size {
+    every j in 0..i { can_follow(victims[j], victims[i]) }
+  }
+
+  claim in_order(kept) and space(versions, kept) <= capacity
+  claim every snapshot in old kept { kept.has(snapshot) }
+  claim every snapshot in kept { (old kept).has(snapshot) or victims.has(snapshot) }
+  claim every victim in victims {
+    kept.has(victim) or space_to_spare(versions, kept, victim) > capacity
+  }
+
+  for at, victim in reverse victims {
+    invariant in_order(kept) and space(versions, kept) <= capacity
+    invariant every snapshot in old kept { kept.has(snapshot) }
+    invariant every snapshot in kept { (old kept).has(snapshot) or victims.has(snapshot) }
+    invariant every i in 0..at {
+      every other in kept { can_follow(victims[i], other) }
+    }
+
+    invariant every i in at..victims.size {
+      kept.has(victims[i]) or space_to_spare(versions, kept, victims[i]) > capacity
+    }
+
+    spared = with_snapshot(kept, victim)
+    prove space_to_spare(versions, kept, victim) == space(versions, spared)
+    prove every other in victims {
+      space_to_spare(versions, kept, other) <= space_to_spare(versions, spared, other)
+    } by {
+      more_snapshots_need_more(versions, kept, spared, other)
+    }
+
+    if space_needed(versions, spared) <= capacity { kept = spared }
+  }
+}
+
+proof fn more_snapshots_need_more(
+  versions: [Readers],
+  few: [Snapshot],
+  more: [Snapshot],
+  victim: Snapshot,
+) {
+  require every snapshot in few { more.has(snapshot) }
+  claim space_to_spare(versions, few, victim) <= space_to_spare(versions, more, victim)
+}
+
 fn with_snapshot(kept: [Snapshot], snapshot: Snapshot) -> List<Snapshot> {
+  proved require in_order(kept) and every other in kept { other.id != snapshot.id }
+  claim in_order(result) and result.has(snapshot)
+  claim every other in kept { result.has(other) }
+  claim every other in result { other == snapshot or kept.has(other) }
+
   var more = copy kept
-  more.insert(kept.partition_point(other => other.id < snapshot.id), snapshot)
+  more.insert(snapshots.first_from(kept, snapshot.id), snapshot)
   more
 }

@@ -1,5 +1,5 @@
 // The side area's slots, each of which is free or holds one copy of a page.
-import ./snapshots { Readers, Snapshot, is_needed }
+import ./snapshots { Readers, Snapshot, in_order, is_needed }
 
 pub data PageCopy { page: Size, readers: Readers, checksum: u32 }
 
@@ -13,6 +13,8 @@ pub fn stored_versions(slots: [PageCopy?]) -> List<Readers> {
 
 // Frees the copies that none of the snapshots reads.
 pub fn free_unneeded(edit slots: List<PageCopy?>, snapshots: [Snapshot]) {
+  proved require in_order(snapshots)
+
   for edit slot in slots {
     if slot is some(held) and not is_needed(held.readers, snapshots) { slot = none }
   }
