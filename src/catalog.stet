@@ -2,7 +2,7 @@
 // It touches no file: the pager carries out what it decides.
 import bytes { Bytes }
 import ./eviction
-import ./side_area { Move, PageCopy }
+import ./side_area { Move, PageCopy, frees_precisely, occupied, stored_versions }
 import ./snapshots { Id, Readers, Snapshot, in_order, is_needed, protected_among }
 
 // `first_reader` is the id of the first snapshot that is taken after the page was written.
@@ -18,6 +18,14 @@ pub type Catalog {
   pub readonly given_up: Set<Text> = Set(),
 }
   claim in_order(@snapshots) and every snapshot in @snapshots { snapshot.id < @next_id }
+
+  // The side area never outgrows its limit.
+  claim @slots.size <= @capacity
+
+  // It holds no copy that isn't needed.
+  claim every slot in @slots {
+    if slot is some(held) { is_needed(held.readers, @snapshots) }
+  }
 
 pub Catalog is Bytes
 
@@ -76,12 +84,30 @@ pub fn Catalog.set_priority(edit self, name: Str, priority: Int) {
 
 // Returns how many copies were freed. For a snapshot that was given up, it only forgets the name.
 pub fn Catalog.drop(edit self, name: Str) -> Int {
+  claim if fails { identical(self, old self) }
+  claim if succeeds and not (old @given_up).has(name) {
+    at = (old self).find(name)
+    not (old @snapshots)[at].is_protected and @snapshots == (old @snapshots).without(at)
+  }
+
+  // It frees precisely the copies that no other snapshot reads, which is the cost that was shown.
+  claim frees_precisely(old @slots, @slots, @snapshots)
+  claim if succeeds { result == occupied(old @slots) - occupied(@slots) }
+  claim if succeeds and not (old @given_up).has(name) {
+    result == (old self).costs()[(old self).find(name)].freed
+  }
+
   if @given_up.swap_remove(name) { return 0 }
   at = @find(name)
   if @snapshots[at].is_protected { fail Refusal.protected(name) }
 
   used_before = @used()
+  prove every readers in stored_versions(@slots) { snapshots.is_read(readers, @snapshots) }
+  prove used_before
+    == stored_versions(@slots).size
+    == snapshots.space(stored_versions(@slots), @snapshots)
   _ = @snapshots.remove(at)
+  proof snapshots.space_without(stored_versions(@slots), old @snapshots, at)
   side_area.free_unneeded(edit @slots, @snapshots)
   used_before - @used()
 }
@@ -97,12 +123,18 @@ pub fn Catalog.used(self) -> Int { @slots.count(slot => slot is not none) }
 
 // Returns how many copies would be left if every unprotected snapshot were given up.
 pub fn Catalog.used_by_protected(self) -> Int {
-  snapshots.space_needed(side_area.stored_versions(@slots), protected_among(@snapshots))
+  snapshots.space_needed(stored_versions(@slots), protected_among(@snapshots))
 }
 
 // Returns the cost of each of `snapshots`.
 pub fn Catalog.costs(self) -> List<Cost> {
-  versions = side_area.stored_versions(@slots)
+  claim result.size == @snapshots.size
+  claim every at, cost in result {
+    cost.freed == stored_versions(@slots)
+      .count(readers => snapshots.is_read_only_by(readers, @snapshots, at))
+  }
+
+  versions = stored_versions(@slots)
   freed = snapshots.space_freed_by_each(versions, @snapshots)
   List.filled_by(@snapshots.size, at => {
     Cost { copies: versions.count(readers => readers.has(@snapshots[at].id)), freed: freed[at] }
@@ -138,7 +170,7 @@ pub fn Catalog.append(edit self, checksum: u32) {
 // fit, it gives up snapshots, or else fails and changes nothing.
 pub fn Catalog.overwrite(edit self, checksums: Map<Size, u32>) -> WritePlan {
   replaced = checksums.keys().map(page => @copy_of(page))
-  versions = side_area.stored_versions(@slots) + replaced.map(held => held.readers)
+  versions = stored_versions(@slots) + replaced.map(held => held.readers)
   kept = eviction.choose_survivors(@snapshots, versions, @capacity) else {
     needed = snapshots.space_needed(versions, protected_among(@snapshots))
     fail Refusal.side_area_full(needed, @capacity)
@@ -147,7 +179,10 @@ pub fn Catalog.overwrite(edit self, checksums: Map<Size, u32>) -> WritePlan {
   given_up = @snapshots.filter(snapshot => not kept.has(snapshot))
   for snapshot in given_up { @given_up.add(snapshot.name) }
   side_area.free_unneeded(edit @slots, kept)
-  moves = side_area.store(edit @slots, replaced.filter(held => is_needed(held.readers, kept)))
+  copies = replaced.filter(held => is_needed(held.readers, kept))
+  prove copies.size == snapshots.space(replaced.map(held => held.readers), kept)
+  prove occupied(@slots) + copies.size == snapshots.space(versions, kept)
+  moves = side_area.store(edit @slots, copies)
   @snapshots = kept
   for page, checksum in checksums { @live[page] = LivePage { first_reader: @next_id, checksum } }
 

@@ -1,10 +1,27 @@
 // The side area's slots, each of which is free or holds one copy of a page.
-import ./snapshots { Readers, Snapshot, in_order, is_needed }
+import ./snapshots { Readers, Snapshot, in_order, is_needed, is_read, space }
 
 pub data PageCopy { page: Size, readers: Readers, checksum: u32 }
 
 // An order to copy a page of the live file into a slot.
 pub data Move { page: Size, slot: Size }
+
+pub spec fn occupied(slots: [PageCopy?]) -> Int { slots.count(slot => slot is not none) }
+
+// Whether `after` has lost precisely the copies that none of the snapshots reads.
+pub spec fn frees_precisely(
+  before: [PageCopy?],
+  after: [PageCopy?],
+  snapshots: [Snapshot],
+) -> Bool {
+  after.size == before.size and every at, slot in before {
+    if slot is some(held) and is_read(held.readers, snapshots) {
+      after[at] == slot
+    } else {
+      after[at] is none
+    }
+  }
+}
 
 // Returns who reads each of the copies.
 pub fn stored_versions(slots: [PageCopy?]) -> List<Readers> {
@@ -14,6 +31,8 @@ pub fn stored_versions(slots: [PageCopy?]) -> List<Readers> {
 // Frees the copies that none of the snapshots reads.
 pub fn free_unneeded(edit slots: List<PageCopy?>, snapshots: [Snapshot]) {
   proved require in_order(snapshots)
+  claim frees_precisely(old slots, slots, snapshots)
+  claim occupied(slots) == space(stored_versions(old slots), snapshots)
 
   for edit slot in slots {
     if slot is some(held) and not is_needed(held.readers, snapshots) { slot = none }
@@ -22,8 +41,37 @@ pub fn free_unneeded(edit slots: List<PageCopy?>, snapshots: [Snapshot]) {
 
 // Puts the copies in the lowest free slots, and adds slots only when none is free.
 pub fn store(edit slots: List<PageCopy?>, copies: [PageCopy]) -> List<Move> {
+  claim (old slots).size <= slots.size <= max((old slots).size, occupied(old slots) + copies.size)
+  claim result.size == copies.size
+  claim every i, move in result {
+    move.page == copies[i].page and move.slot < slots.size and slots[move.slot] == copies[i]
+  }
+
+  claim every move in result {
+    move.slot >= (old slots).size or (old slots)[move.slot] is none
+  }
+
+  claim every at, slot in slots {
+    (at < (old slots).size and slot == (old slots)[at]) or any move in result { move.slot == at }
+  }
+
   var moves = List<Move>(), slot = 0
-  for held in copies {
+  for done, held in copies {
+    invariant 0 <= slot <= slots.size and every at in 0..slot { slots[at] is not none }
+    invariant occupied(slots) == occupied(old slots) + done and moves.size == done
+    invariant (old slots).size <= slots.size <= max((old slots).size, occupied(slots))
+    invariant every i, move in moves {
+      move.page == copies[i].page and move.slot < slots.size and slots[move.slot] == copies[i]
+    }
+
+    invariant every move in moves {
+      move.slot >= (old slots).size or (old slots)[move.slot] is none
+    }
+
+    invariant every at, entry in slots {
+      (at < (old slots).size and entry == (old slots)[at]) or any move in moves { move.slot == at }
+    }
+
     while slot < slots.size and slots[slot] is not none { slot += 1 }
     if slot == slots.size { slots.push(held) } else { slots[slot] = held }
     moves.push(Move { page: held.page, slot })

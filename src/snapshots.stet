@@ -98,3 +98,10 @@ pub fn space_freed_by_each(versions: [Readers], snapshots: [Snapshot]) -> List<I
 
   freed
 }
+
+// Removing a snapshot saves the space of the versions that only it reads.
+pub proof fn space_without(versions: [Readers], snapshots: [Snapshot], at: Int) {
+  require 0 <= at < snapshots.size
+  claim space(versions, snapshots) - space(versions, snapshots.without(at))
+    == versions.count(readers => is_read_only_by(readers, snapshots, at))
+}
