@@ -1,5 +1,7 @@
 // The catalog says where each snapshot's pages are, and decides what a write has to copy first.
 // It touches no file: the pager carries out what it decides.
+part catalog_rules
+
 import bytes { Bytes }
 import ./eviction
 import ./side_area { Move, PageCopy, frees_precisely, occupied, stored_versions }
@@ -26,6 +28,21 @@ pub type Catalog {
   claim every slot in @slots {
     if slot is some(held) { is_needed(held.readers, @snapshots) }
   }
+
+  // A page's copies are all older than its live version.
+  claim every page in @live { page.first_reader <= @next_id }
+  claim every slot in @slots {
+    if slot is some(held) {
+      held.page < @live.size and held.readers.end <= @live[held.page].first_reader
+    }
+  }
+
+  // No other method moves a page of a snapshot that's retained, or loses a snapshot.
+  claim every method except [overwrite] { pages_stay_put(old self, self) }
+  claim every method except [overwrite, drop] { keeps_every_snapshot(old self, self) }
+
+  // A protected snapshot stays until it's unprotected.
+  claim every method except [set_protection] { keeps_protected(old self, self) }
 
 pub Catalog is Bytes
 
@@ -57,6 +74,18 @@ pub fn Catalog.take_snapshot(
   priority: Int,
   is_protected: Bool,
 ) {
+  // The new snapshot reads the live file as it stands.
+  claim if succeeds {
+    @snapshots.last() is some(new)
+      and new.name == name
+      and new.is_protected == is_protected
+      and new.priority == priority
+      and new.page_count == @live.size
+      and every page in 0..@live.size {
+        @location_of(new.id, page) == (old self).locate_live()[page]
+      }
+  }
+
   if @snapshots.any(snapshot => snapshot.name == name) { fail Refusal.name_taken(name) }
 
   page_count = @live.size
@@ -67,12 +96,20 @@ pub fn Catalog.take_snapshot(
 
 // Returns the snapshot's position in `snapshots`.
 pub fn Catalog.find(self, name: Str) -> Int {
+  claim succeeds == @snapshots.any(snapshot => snapshot.name == name)
+  claim if succeeds {
+    0 <= result < @snapshots.size and @snapshots[result].name == name
+  }
+
   if @snapshots.find_where(snapshot => snapshot.name == name) is some(at) { return at }
   if @given_up.has(name) { fail Refusal.given_up(name) }
   fail Refusal.no_such_snapshot(name)
 }
 
 pub fn Catalog.set_protection(edit self, name: Str, is_protected: Bool) {
+  claim if succeeds { @snapshots[@find(name)].is_protected == is_protected }
+  claim every at, was in old @snapshots { was.name == name or @snapshots[at] == was }
+
   at = @find(name)
   @snapshots[at].is_protected = is_protected
 }
@@ -150,8 +187,22 @@ pub fn Catalog.locate_live(self) -> List<Location> {
 
 // Returns where each page of one of this catalog's snapshots is.
 pub fn Catalog.locate(self, snapshot: Snapshot) -> List<Location> {
+  claim result.size == min(snapshot.page_count, @live.size)
+  claim every page, location in result {
+    if @location_of(snapshot.id, page) is some(expected) { location == expected }
+  }
+
   var locations = @locate_live()
   for slot, entry in @slots {
+    invariant locations.size == @live.size
+    invariant every page, location in locations {
+      match @slots[..slot].find_last_where(entry => serves(entry, snapshot.id, page)) {
+        some(at) => @slots[at] is some(held)
+          and location == Location { place: :side(at), checksum: held.checksum }
+        none => location == Location { place: :live(page), checksum: @live[page].checksum }
+      }
+    }
+
     if entry is some(held) and held.readers.has(snapshot.id) {
       locations[held.page] = Location { place: :side(slot), checksum: held.checksum }
     }
@@ -169,8 +220,32 @@ pub fn Catalog.append(edit self, checksum: u32) {
 // Records that these pages are overwritten, given each one's new checksum. If their copies don't
 // fit, it gives up snapshots, or else fails and changes nothing.
 pub fn Catalog.overwrite(edit self, checksums: Map<Size, u32>) -> WritePlan {
+  claim if fails { identical(self, old self) }
+  claim if succeeds { is_marked(old @live, @live, checksums, @next_id) }
+  claim every snapshot in @snapshots { (old @snapshots).has(snapshot) }
+
+  // It's refused exactly when the protected snapshots don't fit, and gives up no other for nothing.
+  spec wanted = (old self).versions_after(checksums)
+  claim fails == (snapshots.space(wanted, protected_among(old @snapshots)) > @capacity)
+  claim if succeeds {
+    every snapshot in old @snapshots {
+      result.given_up.has(snapshot) != @snapshots.has(snapshot)
+        and (@snapshots.has(snapshot)
+          or eviction.space_to_spare(wanted, @snapshots, snapshot) > @capacity)
+    }
+  }
+
+  // Every snapshot that's retained reads what it read before.
+  claim if succeeds {
+    every snapshot in @snapshots {
+      every page in 0..@live.size {
+        page_survives(old self, self, snapshot.id, page, checksums, result.moves)
+      }
+    }
+  }
+
   replaced = checksums.keys().map(page => @copy_of(page))
-  versions = stored_versions(@slots) + replaced.map(held => held.readers)
+  versions = @versions_after(checksums)
   kept = eviction.choose_survivors(@snapshots, versions, @capacity) else {
     needed = snapshots.space_needed(versions, protected_among(@snapshots))
     fail Refusal.side_area_full(needed, @capacity)
@@ -178,15 +253,35 @@ pub fn Catalog.overwrite(edit self, checksums: Map<Size, u32>) -> WritePlan {
 
   given_up = @snapshots.filter(snapshot => not kept.has(snapshot))
   for snapshot in given_up { @given_up.add(snapshot.name) }
-  side_area.free_unneeded(edit @slots, kept)
-  copies = replaced.filter(held => is_needed(held.readers, kept))
-  prove copies.size == snapshots.space(replaced.map(held => held.readers), kept)
-  prove occupied(@slots) + copies.size == snapshots.space(versions, kept)
-  moves = side_area.store(edit @slots, copies)
+  moves = side_area.preserve(edit @slots, replaced, kept)
   @snapshots = kept
-  for page, checksum in checksums { @live[page] = LivePage { first_reader: @next_id, checksum } }
+  mark_written(edit @live, checksums, @next_id)
+
+  prove every page, _ in checksums { replaced.has((old self).copy_of(page)) }
+  prove every held in replaced {
+    checksums.has(held.page) and held == (old self).copy_of(held.page)
+  }
+
+  prove every snapshot in @snapshots {
+    every page in 0..@live.size {
+      page_survives(old self, self, snapshot.id, page, checksums, moves)
+    }
+  } by {
+    write_keeps_page(old self, self, snapshot, page, checksums, replaced, moves)
+  }
 
   WritePlan { moves, given_up }
+}
+
+fn mark_written(edit live: List<LivePage>, checksums: Map<Size, u32>, next_id: Id) {
+  claim is_marked(old live, live, checksums, next_id)
+
+  for page, checksum in checksums { live[page] = LivePage { first_reader: next_id, checksum } }
+}
+
+// Returns every old version that a snapshot might need once these pages are overwritten.
+fn Catalog.versions_after(self, checksums: Map<Size, u32>) -> List<Readers> {
+  stored_versions(@slots) + checksums.keys().map(page => @copy_of(page)).map(held => held.readers)
 }
 
 // Returns the copy that would stand for this live page if it were overwritten now.

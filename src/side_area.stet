@@ -39,8 +39,72 @@ pub fn free_unneeded(edit slots: List<PageCopy?>, snapshots: [Snapshot]) {
   }
 }
 
+// Makes the slots hold what the snapshots need, among the old copies and those of the pages that
+// are being `replaced`.
+pub fn preserve(
+  edit slots: List<PageCopy?>,
+  replaced: [PageCopy],
+  snapshots: [Snapshot],
+) -> List<Move> {
+  proved require in_order(snapshots)
+  claim preserves(old slots, slots, replaced, snapshots, result)
+  claim slots.size <= max(
+    (old slots).size,
+    space(stored_versions(old slots) + replaced.map(held => held.readers), snapshots),
+  )
+
+  free_unneeded(edit slots, snapshots)
+  copies = replaced.filter(held => is_needed(held.readers, snapshots))
+  prove copies.size == space(replaced.map(held => held.readers), snapshots)
+  prove every held in replaced {
+    if is_read(held.readers, snapshots) { copies.has(held) }
+  }
+
+  prove every held in copies { replaced.has(held) and is_read(held.readers, snapshots) }
+  prove occupied(slots) + copies.size
+    == space(stored_versions(old slots) + replaced.map(held => held.readers), snapshots)
+  moves = store(edit slots, copies)
+  prove every i, held in copies {
+    slots[moves[i].slot] == held and moves.has(Move { page: held.page, slot: moves[i].slot })
+  }
+
+  moves
+}
+
+pub spec fn preserves(
+  before: [PageCopy?],
+  after: [PageCopy?],
+  replaced: [PageCopy],
+  snapshots: [Snapshot],
+  moves: [Move],
+) -> Bool {
+  keeps_needed = every at, slot in before {
+    if slot is some(held) and is_read(held.readers, snapshots) {
+      at < after.size and after[at] == slot and every move in moves { move.slot != at }
+    }
+  }
+
+  adds_needed = every held in replaced {
+    if is_read(held.readers, snapshots) { after.has(held) }
+  }
+
+  has_no_other = every at, slot in after {
+    if slot is some(held) {
+      is_old = at < before.size and before[at] == slot
+      is_new = replaced.has(held) and moves.has(Move { page: held.page, slot: at })
+      (is_old or is_new) and is_read(held.readers, snapshots)
+    }
+  }
+
+  moves_match = every move in moves {
+    move.slot < after.size and after[move.slot] is some(held) and held.page == move.page
+  }
+
+  keeps_needed and adds_needed and has_no_other and moves_match
+}
+
 // Puts the copies in the lowest free slots, and adds slots only when none is free.
-pub fn store(edit slots: List<PageCopy?>, copies: [PageCopy]) -> List<Move> {
+fn store(edit slots: List<PageCopy?>, copies: [PageCopy]) -> List<Move> {
   claim (old slots).size <= slots.size <= max((old slots).size, occupied(old slots) + copies.size)
   claim result.size == copies.size
   claim every i, move in result {
