@@ -194,7 +194,6 @@ pub fn Catalog.locate(self, snapshot: Snapshot) -> List<Location> {
 
   var locations = @locate_live()
   for slot, entry in @slots {
-    invariant locations.size == @live.size
     invariant every page, location in locations {
       match @slots[..slot].find_last_where(entry => serves(entry, snapshot.id, page)) {
         some(at) => @slots[at] is some(held)

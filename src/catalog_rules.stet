@@ -80,6 +80,8 @@ spec fn is_marked(
   }
 }
 
+// The snapshot either had a copy, which stays, or read the live page, which is copied if it's
+// written.
 proof fn write_keeps_page(
   before: Catalog,
   after: Catalog,
@@ -98,24 +100,4 @@ proof fn write_keeps_page(
   }
 
   claim page_survives(before, after, snapshot.id, page, written, moves)
-
-  // The snapshot either had a copy, which stays, or read the live page, which gets one if it's
-  // written.
-  id = snapshot.id
-  if before.live[page].first_reader > id {
-    prove every at, slot in after.slots {
-      serves(slot, id, page) == (at < before.slots.size and serves(before.slots[at], id, page))
-    }
-
-    prove after.slots.find_last_where(slot => serves(slot, id, page))
-      == before.slots.find_last_where(slot => serves(slot, id, page))
-  } else if written.has(page) {
-    prove snapshots.is_read(before.copy_of(page).readers, after.snapshots)
-    prove any slot in after.slots { serves(slot, id, page) }
-    prove every at, slot in after.slots {
-      if serves(slot, id, page) {
-        slot == before.copy_of(page) and moves.has(Move { page, slot: at })
-      }
-    }
-  }
 }

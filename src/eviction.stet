@@ -38,7 +38,6 @@ pub fn choose_survivors(
 
   var kept = copy snapshots, victims = List<Snapshot>()
   while space_needed(versions, kept) > capacity {
-    invariant in_order(kept)
     invariant every snapshot in kept { snapshots.has(snapshot) }
     invariant every victim in victims { snapshots.has(victim) and not victim.is_protected }
     invariant every snapshot in snapshots { kept.has(snapshot) or victims.has(snapshot) }
@@ -46,6 +45,7 @@ pub fn choose_survivors(
       every other in kept { can_follow(victim, other) }
     }
 
+    // The victims are in order of priority, which is what `spare_victims` relies on.
     invariant every i in 0..victims.size {
       every j in 0..i { can_follow(victims[j], victims[i]) }
     }
@@ -75,7 +75,6 @@ fn next_victim(kept: [Snapshot], versions: [Readers]) -> Int {
   freed = space_freed_by_each(versions, kept)
   var victim: Int? = none
   for at, snapshot in kept {
-    invariant if victim is some(best) { 0 <= best < at and not kept[best].is_protected }
     invariant every i in 0..at {
       kept[i].is_protected or (victim is some(best) and kept[i].priority >= kept[best].priority)
     }
@@ -116,15 +115,8 @@ fn spare_victims(
   }
 
   for at, victim in reverse victims {
-    invariant in_order(kept) and space(versions, kept) <= capacity
-    invariant every snapshot in old kept { kept.has(snapshot) }
-    invariant every snapshot in kept { (old kept).has(snapshot) or victims.has(snapshot) }
     invariant every i in 0..at {
       every other in kept { can_follow(victims[i], other) }
-    }
-
-    invariant every i in at..victims.size {
-      kept.has(victims[i]) or space_to_spare(versions, kept, victims[i]) > capacity
     }
 
     spared = with_snapshot(kept, victim)

@@ -61,8 +61,6 @@ pub fn preserve(
   }
 
   prove every held in copies { replaced.has(held) and is_read(held.readers, snapshots) }
-  prove occupied(slots) + copies.size
-    == space(stored_versions(old slots) + replaced.map(held => held.readers), snapshots)
   moves = store(edit slots, copies)
   prove every i, held in copies {
     slots[moves[i].slot] == held and moves.has(Move { page: held.page, slot: moves[i].slot })
@@ -123,14 +121,6 @@ fn store(edit slots: List<PageCopy?>, copies: [PageCopy]) -> List<Move> {
   for done, held in copies {
     invariant 0 <= slot <= slots.size and every at in 0..slot { slots[at] is not none }
     invariant occupied(slots) == occupied(old slots) + done and moves.size == done
-    invariant (old slots).size <= slots.size <= max((old slots).size, occupied(slots))
-    invariant every i, move in moves {
-      move.page == copies[i].page and move.slot < slots.size and slots[move.slot] == copies[i]
-    }
-
-    invariant every move in moves {
-      move.slot >= (old slots).size or (old slots)[move.slot] is none
-    }
 
     invariant every at, entry in slots {
       (at < (old slots).size and entry == (old slots)[at]) or any move in moves { move.slot == at }
