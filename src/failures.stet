@@ -36,6 +36,10 @@ pub fn of_store(error: StoreError) -> Failure {
   match error {
     :missing => refuse("there's no store here: name one with --store, or make one with init")
     :exists => refuse("the folder already has a store's files")
+    :commit_failed(cause) => Failure {
+      exit_code: file_trouble,
+      message: "the change may not be saved: {cause}",
+    }
     :damaged_catalog => damaged("the catalog")
     :damaged_page(location) => match location.place {
       :live(page) => damaged("page {page} of the live file")

@@ -1,8 +1,8 @@
 // These tests run the real main on a simulated machine.
 import tasks
 import server/scenarios {
-  CommandResult, check_all_or_nothing, check_concurrent, power_loss, run_command, start_command,
-  write_file,
+  CommandResult, check_all_or_nothing, check_concurrent, power_loss, set_disk_fault, run_command,
+  start_command, write_file,
 }
 
 fn with_tool(scene: fn()) { scenarios.run(main, autostart: false, scene) }
@@ -266,6 +266,18 @@ test "a new page isn't lost because its first sync failed" with scenarios {
 
     power_loss()
     expect ok("list d").contains("yyy")
+  })
+}
+
+test "on a full disk, an edit fails, costs no snapshot and leaves the store readable"
+    with scenarios {
+  with_tool(() => {
+    init_full_store()
+    before = (ok("list"), ok("list --at r1"))
+    set_disk_fault(:full)
+    outcome = run_command("import change.csv")
+    expect outcome.exit_code == 3 and outcome.stderr.contains("the change may not be saved")
+    expect (ok("list"), ok("list --at r1")) == before
   })
 }
 

@@ -12,7 +12,12 @@ import ./catalog { Catalog, Location }
 import ./commit_record { CommitRecord, Page, Pending, checksum, page_size }
 import ./snapshots { Snapshot }
 
-pub type StoreError = missing | exists | damaged_catalog | damaged_page(Location)
+pub type StoreError =
+  | missing
+  | exists
+  | damaged_catalog
+  | damaged_page(Location)
+  | commit_failed(io.Error)  // The new record may have replaced the old one all the same.
 
 // An open store. It holds the folder's lock until it's dropped.
 pub type Pager {
@@ -70,7 +75,7 @@ fn load(folder: Path) -> CommitRecord {
 fn save(folder: Path, record: CommitRecord) { io.save("{folder}/catalog", record.encode()) }
 
 fn Pager.commit(edit self, take record: CommitRecord) {
-  save(@folder, record)
+  save(@folder, record) catch e { fail StoreError.commit_failed(e) }
   @record = record
 }
 
@@ -134,7 +139,9 @@ pub fn Pager.checkpoint(edit self) {
   if not @record.has_pending() { return }
   write_pages(@side, @record.side)
   write_pages(@live, @record.live)
-  @commit(CommitRecord { catalog: @record.catalog })
+  settled = CommitRecord { catalog: @record.catalog }
+  save(@folder, settled)
+  @record = settled
 }
 
 fn write_pages(file: io.File, pending: Pending) {
