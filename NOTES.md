@@ -19,3 +19,20 @@
 5. No review is given up for nothing, or to keep an unprotected one of a lower priority.
 6. The side area never grows past its limit.
 7. A damaged file is reported, and never shown as if it were the shot list.
+
+## Other rules
+- A shot has to fit in one page, which allows about 4,000 bytes for all its fields.
+- Names are compared and sorted byte for byte. They can't be blank, have a space at either end or
+  hold a control character.
+- Costs are in whole pages. Adding a shot to a page that has room overwrites that page, so it can
+  cost a copy. An edit that changes nothing costs none.
+- A snapshot costs nothing when it's taken, so protecting one always succeeds and reserves no room.
+- A snapshot that was given up is named by `snapshots` until it's dropped or its name is used again.
+- Freed slots and emptied pages are used again, but the files don't shrink.
+- An import never removes a shot. A column that's left out leaves that field alone, and an empty
+  cell clears it. An unknown column or a shot that's listed twice refuses the whole file. Its cells
+  may be separated by commas, semicolons, tabs or bars.
+- A listing shows a line break or another control character in a field as �. Times are in UTC.
+- If an edit is committed but can't be put in place, the command warns and exits with 0. Reads show
+  the edit, and the next edit finishes it.
+- A damaged live page stops every edit, and every listing that needs it. There's no repair command.
