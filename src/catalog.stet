@@ -280,6 +280,13 @@ fn mark_written(edit live: List<LivePage>, checksums: Map<Size, u32>, next_id: I
 
 // Returns every old version that a snapshot might need once these pages are overwritten.
 fn Catalog.versions_after(self, checksums: Map<Size, u32>) -> List<Readers> {
+  // Each stored copy and each overwritten page is counted once, with just its own readers.
+  claim result.size == occupied(@slots) + checksums.size
+  claim result[..occupied(@slots)] == stored_versions(@slots)
+  claim every at, page in checksums.keys() {
+    result[occupied(@slots) + at] == Readers { first: @live[page].first_reader, end: @next_id }
+  }
+
   stored_versions(@slots) + checksums.keys().map(page => @copy_of(page)).map(held => held.readers)
 }
 
