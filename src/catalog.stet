@@ -4,8 +4,12 @@ part catalog_rules
 
 import bytes { Bytes }
 import ./eviction
-import ./side_area { Move, PageCopy, frees_precisely, occupied, stored_versions }
-import ./snapshots { Id, Readers, Snapshot, in_order, is_needed, protected_among }
+import ./side_area {
+  Move, PageCopy, copies_for, frees_precisely, is_copy_for, occupied, serves, stored_versions,
+}
+import ./snapshots {
+  Id, Readers, Snapshot, first_from, in_order, is_needed, is_read, protected_among,
+}
 
 // `first_reader` is the id of the first snapshot that is taken after the page was written.
 pub data LivePage { first_reader: Id, checksum: u32 }
@@ -36,6 +40,10 @@ pub type Catalog {
       held.page < @live.size and held.readers.end <= @live[held.page].first_reader
     }
   }
+
+  // A snapshot finds each of its pages in exactly one place, and finds no other page.
+  claim pages_only_grow(@snapshots, @live.size)
+  claim finds_each_page_once(@snapshots, @live, @slots)
 
   // No other method moves a page of a snapshot that's retained, or loses a snapshot.
   claim every method except [overwrite] { pages_stay_put(old self, self) }
@@ -187,10 +195,9 @@ pub fn Catalog.locate_live(self) -> List<Location> {
 
 // Returns where each page of one of this catalog's snapshots is.
 pub fn Catalog.locate(self, snapshot: Snapshot) -> List<Location> {
-  claim result.size == min(snapshot.page_count, @live.size)
-  claim every page, location in result {
-    if @location_of(snapshot.id, page) is some(expected) { location == expected }
-  }
+  proved require @snapshots.has(snapshot)
+  claim result.size == snapshot.page_count
+  claim every page, location in result { @location_of(snapshot.id, page) == location }
 
   var locations = @locate_live()
   for slot, entry in @slots {
@@ -205,6 +212,10 @@ pub fn Catalog.locate(self, snapshot: Snapshot) -> List<Location> {
     if entry is some(held) and held.readers.has(snapshot.id) {
       locations[held.page] = Location { place: :side(slot), checksum: held.checksum }
     }
+  }
+
+  prove every page in 0..snapshot.page_count { @location_of(snapshot.id, page) is not none } by {
+    page_is_found(self, snapshot, page)
   }
 
   locations.truncate(snapshot.page_count)
@@ -237,7 +248,7 @@ pub fn Catalog.overwrite(edit self, checksums: Map<Size, u32>) -> WritePlan {
   // Every snapshot that's retained reads what it read before.
   claim if succeeds {
     every snapshot in @snapshots {
-      every page in 0..@live.size {
+      every page in 0..snapshot.page_count {
         page_survives(old self, self, snapshot.id, page, checksums, result.moves)
       }
     }
@@ -256,13 +267,24 @@ pub fn Catalog.overwrite(edit self, checksums: Map<Size, u32>) -> WritePlan {
   @snapshots = kept
   mark_written(edit @live, checksums, @next_id)
 
+  proof fewer_snapshots_grow(old @snapshots, @snapshots, @live.size)
+  prove every snapshot in @snapshots {
+    every page in 0..@live.size {
+      replaced.count(held => is_copy_for(held, snapshot.id, page))
+        == Int(checksums.has(page) and (old @live)[page].first_reader <= snapshot.id)
+    }
+  } by {
+    copied_once(old self, checksums, replaced, snapshot.id, page)
+  }
+
+  prove finds_each_page_once(@snapshots, @live, @slots)
   prove every page, _ in checksums { replaced.has((old self).copy_of(page)) }
   prove every held in replaced {
     checksums.has(held.page) and held == (old self).copy_of(held.page)
   }
 
   prove every snapshot in @snapshots {
-    every page in 0..@live.size {
+    every page in 0..snapshot.page_count {
       page_survives(old self, self, snapshot.id, page, checksums, moves)
     }
   } by {

@@ -1,8 +1,19 @@
 // The terms that the catalog's claims use, and the proof that a write keeps a snapshot's pages.
 part of catalog
 
-spec fn serves(slot: PageCopy?, id: Id, page: Int) -> Bool {
-  slot is some(held) and held.page == page and held.readers.has(id)
+// A snapshot has at least the pages of the one before it, and at most those of the live file.
+spec fn pages_only_grow(snapshots: [Snapshot], live_size: Int) -> Bool {
+  (every snapshot in snapshots { snapshot.page_count <= live_size })
+    and every i in 1..snapshots.size { snapshots[i - 1].page_count <= snapshots[i].page_count }
+}
+
+spec fn finds_each_page_once(snapshots: [Snapshot], live: [LivePage], slots: [PageCopy?]) -> Bool {
+  every snapshot in snapshots {
+    every page, current in live {
+      Int(current.first_reader <= snapshot.id) + copies_for(slots, snapshot.id, page)
+        == Int(page < snapshot.page_count)
+    }
+  }
 }
 
 // Where the snapshot with this id finds a page.
@@ -48,8 +59,9 @@ spec fn page_survives(
   written: Map<Size, u32>,
   moves: [Move],
 ) -> Bool {
-  was = before.location_of(id, page) else return true
-  after.location_of(id, page) is some(now) and same_bytes(was, now, written, moves)
+  before.location_of(id, page) is some(was)
+    and after.location_of(id, page) is some(now)
+    and same_bytes(was, now, written, moves)
 }
 
 // Whether `now` has, after a write and its moves, the bytes that `was` had before.
@@ -80,6 +92,14 @@ spec fn is_marked(
   }
 }
 
+// A retained snapshot can find each of its pages, and no other.
+pub proof fn page_is_found(catalog: Catalog, snapshot: Snapshot, page: Size) {
+  require catalog.snapshots.has(snapshot)
+  claim (catalog.location_of(snapshot.id, page) is not none) == (page < snapshot.page_count)
+
+  count_range(catalog.slots, slot => serves(slot, snapshot.id, page))
+}
+
 // The snapshot either had a copy, which stays, or read the live page, which is copied if it's
 // written.
 proof fn write_keeps_page(
@@ -91,7 +111,7 @@ proof fn write_keeps_page(
   replaced: [PageCopy],
   moves: [Move],
 ) {
-  require after.snapshots.has(snapshot), snapshot.id < before.next_id, page < before.live.size
+  require before.snapshots.has(snapshot), after.snapshots.has(snapshot), page < snapshot.page_count
   require is_marked(before.live, after.live, written, before.next_id)
   require side_area.preserves(before.slots, after.slots, replaced, after.snapshots, moves)
   require if written.has(page) { replaced.has(before.copy_of(page)) }
@@ -100,4 +120,44 @@ proof fn write_keeps_page(
   }
 
   claim page_survives(before, after, snapshot.id, page, written, moves)
+
+  page_is_found(before, snapshot, page)
+}
+
+proof fn fewer_snapshots_grow(all: [Snapshot], kept: [Snapshot], live_size: Int) {
+  require in_order(all), in_order(kept), pages_only_grow(all, live_size)
+  require every snapshot in kept { all.has(snapshot) }
+  claim pages_only_grow(kept, live_size)
+
+  prove every j in 0..all.size {
+    every i in 0..j { all[i].id < all[j].id }
+  }
+
+  prove every j in 0..all.size {
+    every i in 0..j { all[i].page_count <= all[j].page_count }
+  }
+}
+
+// A write offers one copy of each of its pages, to the snapshots that read the live one.
+proof fn copied_once(
+  before: Catalog,
+  written: Map<Size, u32>,
+  replaced: [PageCopy],
+  id: Id,
+  page: Size,
+) {
+  require id < before.next_id, page < before.live.size, replaced.size == written.size
+  require every at, key in written.keys() {
+    key < before.live.size
+      and replaced[at].page == key
+      and replaced[at].readers
+        == Readers { first: before.live[key].first_reader, end: before.next_id }
+  }
+
+  claim replaced.count(held => is_copy_for(held, id, page))
+    == Int(written.has(page) and before.live[page].first_reader <= id)
+
+  if written.keys().find(page) is some(at) {
+    count_differs_at(replaced, at, held => is_copy_for(held, id, page), _ => false)
+  }
 }

@@ -1,5 +1,5 @@
 // The side area's slots, each of which is free or holds one copy of a page.
-import ./snapshots { Readers, Snapshot, in_order, is_needed, is_read, space }
+import ./snapshots { Id, Readers, Snapshot, in_order, is_needed, is_read, space }
 
 pub data PageCopy { page: Size, readers: Readers, checksum: u32 }
 
@@ -7,6 +7,19 @@ pub data PageCopy { page: Size, readers: Readers, checksum: u32 }
 pub data Move { page: Size, slot: Size }
 
 pub spec fn occupied(slots: [PageCopy?]) -> Int { slots.count(slot => slot is not none) }
+
+pub spec fn is_copy_for(held: PageCopy, id: Id, page: Int) -> Bool {
+  held.page == page and held.readers.has(id)
+}
+
+pub spec fn serves(slot: PageCopy?, id: Id, page: Int) -> Bool {
+  slot is some(held) and is_copy_for(held, id, page)
+}
+
+// How many slots hold this page for the snapshot with this id.
+pub spec fn copies_for(slots: [PageCopy?], id: Id, page: Int) -> Int {
+  slots.count(slot => serves(slot, id, page))
+}
 
 // Whether `after` has lost precisely the copies that none of the snapshots reads.
 pub spec fn frees_precisely(
@@ -33,6 +46,11 @@ pub fn free_unneeded(edit slots: List<PageCopy?>, snapshots: [Snapshot]) {
   proved require in_order(snapshots)
   claim frees_precisely(old slots, slots, snapshots)
   claim occupied(slots) == space(stored_versions(old slots), snapshots)
+  claim every snapshot in snapshots {
+    every page: Size {
+      copies_for(slots, snapshot.id, page) == copies_for(old slots, snapshot.id, page)
+    }
+  }
 
   for edit slot in slots {
     if slot is some(held) and not is_needed(held.readers, snapshots) { slot = none }
@@ -53,6 +71,14 @@ pub fn preserve(
     space(stored_versions(old slots) + replaced.map(held => held.readers), snapshots),
   )
 
+  claim every snapshot in snapshots {
+    every page: Size {
+      copies_for(slots, snapshot.id, page)
+        == copies_for(old slots, snapshot.id, page)
+          + replaced.count(held => is_copy_for(held, snapshot.id, page))
+    }
+  }
+
   free_unneeded(edit slots, snapshots)
   copies = replaced.filter(held => is_needed(held.readers, snapshots))
   prove copies.size == space(replaced.map(held => held.readers), snapshots)
@@ -61,6 +87,13 @@ pub fn preserve(
   }
 
   prove every held in copies { replaced.has(held) and is_read(held.readers, snapshots) }
+  prove every snapshot in snapshots {
+    every page: Size {
+      copies.count(held => is_copy_for(held, snapshot.id, page))
+        == replaced.count(held => is_copy_for(held, snapshot.id, page))
+    }
+  }
+
   moves = store(edit slots, copies)
   prove every i, held in copies {
     slots[moves[i].slot] == held and moves.has(Move { page: held.page, slot: moves[i].slot })
@@ -117,8 +150,23 @@ fn store(edit slots: List<PageCopy?>, copies: [PageCopy]) -> List<Move> {
     (at < (old slots).size and slot == (old slots)[at]) or any move in result { move.slot == at }
   }
 
+  claim every id: Id {
+    every page: Size {
+      copies_for(slots, id, page)
+        == copies_for(old slots, id, page) + copies.count(held => is_copy_for(held, id, page))
+    }
+  }
+
   var moves = List<Move>(), slot = 0
   for done, held in copies {
+    invariant every id: Id {
+      every page: Size {
+        copies_for(slots, id, page)
+          == copies_for(old slots, id, page)
+            + copies[..done].count(stored => is_copy_for(stored, id, page))
+      }
+    }
+
     invariant 0 <= slot <= slots.size and every at in 0..slot { slots[at] is not none }
     invariant occupied(slots) == occupied(old slots) + done and moves.size == done
 
