@@ -1,3 +1,5 @@
+import ./fixtures { snapshot }
+
 // A catalog with files that do as it says. Each page holds one number, which is also its checksum.
 type Rig { catalog: Catalog, live: List<u32> = [], side: Map<Size, u32> = Map() }
 
@@ -212,4 +214,37 @@ test "the catalog agrees with keeping every snapshot whole" (capacity: Few, step
       expect rig.catalog.costs()[at].copies == model_space([snapshot], rig.live)
     }
   }
+}
+
+// Two snapshots of one page, which has been overwritten since.
+fn saved_with(slots: [PageCopy?], first_page_count: Size = 1) -> List<u8> {
+  bytes.encode(SavedCatalog {
+    capacity: 9,
+    next_id: 2,
+    snapshots: [
+      Snapshot { ..snapshot(0), page_count: first_page_count },
+      Snapshot { ..snapshot(1), page_count: 1 },
+    ],
+    live: [LivePage { first_reader: 2, checksum: 7 }],
+    slots,
+  })
+}
+
+fn copy_for(first: Id, last: Id) -> PageCopy? {
+  PageCopy { page: 0, readers: Readers { first, end: last + 1 }, checksum: 5 }
+}
+
+fn is_accepted(saved: [u8]) -> Bool { bytes.try_decode<Catalog>(saved) is not none }
+
+test "a saved catalog is turned away unless each snapshot finds just its pages, once" {
+  expect is_accepted(saved_with([copy_for(0, 1)]))
+  expect is_accepted(saved_with([copy_for(1, 1), none, copy_for(0, 0)]))
+  expect is_accepted(saved_with([copy_for(1, 1)], first_page_count: 0))
+
+  expect not is_accepted(saved_with([]))
+  expect not is_accepted(saved_with([copy_for(0, 0)]))
+  expect not is_accepted(saved_with([copy_for(1, 1)]))
+  expect not is_accepted(saved_with([copy_for(0, 1), copy_for(1, 1)]))
+  expect not is_accepted(saved_with([copy_for(0, 1)], first_page_count: 0))
+  expect not is_accepted(saved_with([copy_for(0, 1)], first_page_count: 2))
 }
