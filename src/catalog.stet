@@ -245,6 +245,11 @@ pub fn Catalog.overwrite(edit self, checksums: Map<Size, u32>) -> WritePlan {
     }
   }
 
+  // Those that go are chosen by priority, then by the space that they'd really free, then by age.
+  claim if succeeds {
+    @snapshots == eviction.planned_survivors(wanted, old @snapshots, @capacity)
+  }
+
   // Every snapshot that's retained reads what it read before.
   claim if succeeds {
     every snapshot in @snapshots {

@@ -161,6 +161,27 @@ fn model_space(kept: [WholeSnapshot], live: [u32]) -> Int {
   old_pages.size
 }
 
+// The README's rule for which snapshots stay, worked out from their whole contents.
+fn model_survivors(all: [WholeSnapshot], live: [u32], capacity: Size) -> List<WholeSnapshot> {
+  var kept = copy all, victims = List<WholeSnapshot>()
+  while model_space(kept, live) > capacity {
+    // In a tie, `min_by` takes the first, which is the oldest.
+    victim = copy kept
+        .filter(one => not one.is_protected)
+        .min_by(one => (one.priority, model_space(kept.filter(other => other != one), live)))
+      else panic("the protected snapshots fit")
+    kept.retain(one => one != victim)
+    victims.push(victim)
+  }
+
+  for victim in victims.reversed() {
+    spared = all.filter(one => one == victim or kept.has(one))
+    if model_space(spared, live) <= capacity { kept = spared }
+  }
+
+  kept
+}
+
 fn check_write(edit rig: Rig, edit model: List<WholeSnapshot>, pages: [Size], contents: u32) {
   var after = copy rig.live
   for page in pages { after[page] = contents }
@@ -172,7 +193,9 @@ fn check_write(edit rig: Rig, edit model: List<WholeSnapshot>, pages: [Size], co
 
   names = rig.write(pages, contents)
   victims = model.filter(one => names.has(one.name))
+  expected = model_survivors(model, after, capacity)
   model.retain(one => not names.has(one.name))
+  expect model == expected
   for victim in victims {
     rivals = model.filter(one => one.is_protected or one.priority >= victim.priority)
     expect not victim.is_protected and model_space(rivals + [victim], after) > capacity
@@ -212,6 +235,26 @@ test "the catalog agrees with keeping every snapshot whole" (capacity: Few, step
     for at, snapshot in model {
       expect rig.pages_of(snapshot.name) == snapshot.pages
       expect rig.catalog.costs()[at].copies == model_space([snapshot], rig.live)
+    }
+  }
+}
+
+// Drawn steps seldom fill the side area with rivals, so this tries every small history that does.
+test "among equal priorities, the victims are those that whole snapshots would give" {
+  capacity = each(Size(2), Size(3), Size(4))
+  for history in 0..512 {
+    var rig = Rig(capacity, 3), model = List<WholeSnapshot>()
+    for review, mask in [history % 8, history / 8 % 8, history / 64, 7] {
+      rig.snap("s{review}")
+      model.push(WholeSnapshot {
+        name: "s{review}",
+        pages: rig.live,
+        priority: 0,
+        is_protected: false,
+      })
+
+      pages = [Size(0), 1, 2].filter(page => ((mask >> page) & 1) == 1)
+      check_write(edit rig, edit model, pages, u32(review + 100))
     }
   }
 }

@@ -1,4 +1,6 @@
 // Decides which snapshots to give up when the side area is too small for them all.
+part eviction_rules
+
 import ./snapshots {
   Readers, Snapshot, in_order, protected_among, space, space_freed_by_each, space_needed,
 }
@@ -21,6 +23,7 @@ pub fn choose_survivors(
 ) -> List<Snapshot>? {
   proved require in_order(snapshots)
   claim (result is none) == (space(versions, protected_among(snapshots)) > capacity)
+  claim if result is some(kept) { kept == planned_survivors(versions, snapshots, capacity) }
   claim if result is some(kept) { in_order(kept) and space(versions, kept) <= capacity }
   claim if result is some(kept) {
     every snapshot in kept { snapshots.has(snapshot) }
@@ -50,7 +53,12 @@ pub fn choose_survivors(
       every j in 0..i { can_follow(victims[j], victims[i]) }
     }
 
-    victims.push(kept.remove(next_victim(kept, versions)))
+    invariant planned_survivors(versions, snapshots, capacity)
+      == second_chances(versions, planned_survivors(versions, kept, capacity), victims, capacity)
+
+    at = next_victim(kept, versions)
+    proof survivors_after(versions, kept, at, capacity)
+    victims.push(kept.remove(at))
   }
 
   spare_victims(edit kept, victims, versions, capacity)
@@ -72,11 +80,24 @@ fn next_victim(kept: [Snapshot], versions: [Readers]) -> Int {
     other.is_protected or other.priority >= kept[result].priority
   }
 
+  claim goes_next(versions, kept, result)
+
   freed = space_freed_by_each(versions, kept)
+  prove every at in 0..kept.size { freed[at] == really_frees(versions, kept, at) } by {
+    snapshots.space_without(versions, kept, at)
+  }
+
+  prove every j in 0..kept.size {
+    every i in 0..j { kept[i].id < kept[j].id }
+  }
+
   var victim: Int? = none
   for at, snapshot in kept {
+    invariant if victim is some(best) { 0 <= best < at and not kept[best].is_protected }
     invariant every i in 0..at {
-      kept[i].is_protected or (victim is some(best) and kept[i].priority >= kept[best].priority)
+      kept[i].is_protected
+        or (victim is some(best)
+          and (i == best or goes_before(kept[best], freed[best], kept[i], freed[i])))
     }
 
     if snapshot.is_protected { continue }
@@ -108,6 +129,7 @@ fn spare_victims(
   }
 
   claim in_order(kept) and space(versions, kept) <= capacity
+  claim kept == second_chances(versions, old kept, victims, capacity)
   claim every snapshot in old kept { kept.has(snapshot) }
   claim every snapshot in kept { (old kept).has(snapshot) or victims.has(snapshot) }
   claim every victim in victims {
@@ -118,6 +140,9 @@ fn spare_victims(
     invariant every i in 0..at {
       every other in kept { can_follow(victims[i], other) }
     }
+
+    invariant second_chances(versions, old kept, victims, capacity)
+      == second_chances(versions, kept, victims[..at], capacity)
 
     spared = with_snapshot(kept, victim)
     prove space_to_spare(versions, kept, victim) == space(versions, spared)
@@ -143,6 +168,7 @@ proof fn more_snapshots_need_more(
 
 fn with_snapshot(kept: [Snapshot], snapshot: Snapshot) -> List<Snapshot> {
   proved require in_order(kept) and every other in kept { other.id != snapshot.id }
+  claim result == put_back(kept, snapshot)
   claim in_order(result) and result.has(snapshot)
   claim every other in kept { result.has(other) }
   claim every other in result { other == snapshot or kept.has(other) }

@@ -1,0 +1,91 @@
+// The order in which snapshots are given up, written plainly for the claims to use.
+part of eviction
+
+// How many slots would really be saved without the snapshot at this position.
+spec fn really_frees(versions: [Readers], kept: [Snapshot], at: Int) -> Int {
+  if 0 <= at < kept.size { space(versions, kept) - space(versions, kept.without(at)) } else { 0 }
+}
+
+// Whether the snapshot at this position is the next to go. It's the unprotected one with the lowest
+// priority. Among equals it's the one that really frees the most, and then the oldest.
+spec fn goes_next(versions: [Readers], kept: [Snapshot], at: Int) -> Bool {
+  0 <= at < kept.size and not kept[at].is_protected and every i, other in kept {
+    other.is_protected
+      or i == at
+      or goes_before(
+        kept[at],
+        really_frees(versions, kept, at),
+        other,
+        really_frees(versions, kept, i),
+      )
+  }
+}
+
+spec fn goes_before(one: Snapshot, one_frees: Int, other: Snapshot, other_frees: Int) -> Bool {
+  if one.priority != other.priority { return one.priority < other.priority }
+  if one_frees != other_frees { return one_frees > other_frees }
+  one.id < other.id
+}
+
+// The snapshots that stay. They go one by one until the rest fit, and then each victim gets a
+// second chance, the last first.
+pub spec fn planned_survivors(versions: [Readers], all: [Snapshot], capacity: Int) -> [Snapshot] {
+  decreases all.size
+
+  if space(versions, all) <= capacity { return all }
+  at = range_list(0, all.size).find_where(at => goes_next(versions, all, at)) else return all
+  second_chance(versions, planned_survivors(versions, all.without(at), capacity), all[at], capacity)
+}
+
+spec fn second_chance(
+  versions: [Readers],
+  kept: [Snapshot],
+  victim: Snapshot,
+  capacity: Int,
+) -> [Snapshot] {
+  if space(versions, put_back(kept, victim)) <= capacity { put_back(kept, victim) } else { kept }
+}
+
+spec fn put_back(kept: [Snapshot], victim: Snapshot) -> [Snapshot] {
+  at = kept.find_where(other => other.id >= victim.id) else kept.size
+  kept[..at] + [victim] + kept[at..]
+}
+
+spec fn second_chances(
+  versions: [Readers],
+  kept: [Snapshot],
+  victims: [Snapshot],
+  capacity: Int,
+) -> [Snapshot] {
+  decreases victims.size
+
+  last = victims.last() else return kept
+  second_chances(
+    versions,
+    second_chance(versions, kept, last, capacity),
+    victims[..victims.size - 1],
+    capacity,
+  )
+}
+
+// Only one snapshot can be next, so `planned_survivors` takes that one.
+proof fn survivors_after(versions: [Readers], all: [Snapshot], at: Int, capacity: Int) {
+  require space(versions, all) > capacity, goes_next(versions, all, at)
+  claim planned_survivors(versions, all, capacity) == second_chance(
+    versions,
+    planned_survivors(versions, all.without(at), capacity),
+    all[at],
+    capacity,
+  )
+
+  prove every other in 0..all.size { other == at or not goes_next(versions, all, other) }
+  prove range_list(0, all.size).find_where(i => goes_next(versions, all, i)) == at
+}
+
+// If giving up one snapshot of the lowest priority would make room, no second one is lost.
+pub proof fn one_is_enough(versions: [Readers], all: [Snapshot], at: Int, capacity: Int) {
+  require 0 <= at < all.size, not all[at].is_protected
+  require every other in all { other.is_protected or other.priority >= all[at].priority }
+  require space(versions, all.without(at)) <= capacity
+  claim planned_survivors(versions, all, capacity).size >= all.size - 1
+}
