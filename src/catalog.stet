@@ -8,7 +8,7 @@ import ./side_area {
   Move, PageCopy, copies_for, frees_precisely, is_copy_for, occupied, serves, stored_versions,
 }
 import ./snapshots {
-  Id, Readers, Snapshot, first_from, in_order, is_needed, is_read, protected_among,
+  Id, Readers, Snapshot, first_from, in_order, is_needed, is_read, is_read_only_by, protected_among,
 }
 
 // `first_reader` is the id of the first snapshot that is taken after the page was written.
@@ -69,8 +69,9 @@ pub type Place = live(page: Size) | side(slot: Size)
 // What goes with a write: the copies to make before it, and the snapshots that it cost.
 pub data WritePlan { moves: List<Move>, given_up: List<Snapshot> }
 
-// How many copies a snapshot reads, and how many of them would be freed if it were dropped.
-pub data Cost { copies: Int, freed: Int }
+// How many copies a snapshot reads, how many of them another reads too, and how many would be freed
+// if it were dropped.
+pub data Cost { copies: Int, shared: Int, freed: Int }
 
 // `capacity` is how many pages the side area may hold.
 pub fn Catalog.new(capacity: Size) -> Catalog { Catalog { capacity } }
@@ -147,7 +148,7 @@ pub fn Catalog.drop(edit self, name: Str) -> Int {
   if @snapshots[at].is_protected { fail Refusal.protected(name) }
 
   used_before = @used()
-  prove every readers in stored_versions(@slots) { snapshots.is_read(readers, @snapshots) }
+  prove every readers in stored_versions(@slots) { is_read(readers, @snapshots) }
   prove used_before
     == stored_versions(@slots).size
     == snapshots.space(stored_versions(@slots), @snapshots)
@@ -164,25 +165,56 @@ pub fn Catalog.grow(edit self, capacity: Size) {
 }
 
 // Returns how many copies the side area holds.
-pub fn Catalog.used(self) -> Int { @slots.count(slot => slot is not none) }
+pub fn Catalog.used(self) -> Int {
+  claim result == occupied(@slots) and result <= @capacity
+
+  @slots.count(slot => slot is not none)
+}
 
 // Returns how many copies would be left if every unprotected snapshot were given up.
 pub fn Catalog.used_by_protected(self) -> Int {
-  snapshots.space_needed(stored_versions(@slots), protected_among(@snapshots))
+  claim result == @slots.count(slot => any snapshot in @snapshots {
+    snapshot.is_protected and reads(snapshot, slot)
+  })
+
+  protected = protected_among(@snapshots)
+  proof read_by_any(@slots, protected)
+  prove every slot in @slots {
+    (slot is some(held) and is_read(held.readers, protected))
+      == any snapshot in @snapshots { snapshot.is_protected and reads(snapshot, slot) }
+  }
+
+  snapshots.space_needed(stored_versions(@slots), protected)
 }
 
 // Returns the cost of each of `snapshots`.
 pub fn Catalog.costs(self) -> List<Cost> {
   claim result.size == @snapshots.size
   claim every at, cost in result {
-    cost.freed == stored_versions(@slots)
-      .count(readers => snapshots.is_read_only_by(readers, @snapshots, at))
+    cost.freed == stored_versions(@slots).count(readers => is_read_only_by(readers, @snapshots, at))
   }
+
+  claim every at, cost in result { cost.copies == @pages_in_side_area(@snapshots[at]) }
+  claim every at, cost in result {
+    cost.shared == @slots.count(slot => is_shared(slot, @snapshots, at))
+  }
+
+  claim every cost in result { cost.copies == cost.shared + cost.freed }
 
   versions = stored_versions(@slots)
   freed = snapshots.space_freed_by_each(versions, @snapshots)
+  prove every at, snapshot in @snapshots {
+    copies = versions.count(readers => readers.has(snapshot.id))
+    copies == @pages_in_side_area(snapshot)
+      and copies - freed[at] == @slots.count(slot => is_shared(slot, @snapshots, at))
+  } by {
+    copies_are_pages(self, snapshot)
+    copies_are_shared_or_own(@slots, @snapshots, at)
+  }
+
   List.filled_by(@snapshots.size, at => {
-    Cost { copies: versions.count(readers => readers.has(@snapshots[at].id)), freed: freed[at] }
+    copies = versions.count(readers => readers.has(@snapshots[at].id))
+    Cost { copies, shared: copies - freed[at], freed: freed[at] }
   })
 }
 

@@ -110,9 +110,10 @@ test "a shared copy is freed with the last snapshot that reads it" {
   _ = rig.write([0], 7)
   rig.snap("b")
   _ = rig.write([1], 8)
-  expect rig.catalog.costs() == [Cost { copies: 2, freed: 1 }, Cost { copies: 1, freed: 0 }]
+  expect rig.catalog.costs()
+    == [Cost { copies: 2, shared: 1, freed: 1 }, Cost { copies: 1, shared: 1, freed: 0 }]
   expect rig.catalog.drop("a") == 1 and rig.pages_of("b") == [7, 1]
-  expect rig.catalog.costs() == [Cost { copies: 1, freed: 1 }]
+  expect rig.catalog.costs() == [Cost { copies: 1, shared: 0, freed: 1 }]
   expect rig.catalog.drop("b") == 1 and rig.catalog.used() == 0
 }
 
@@ -232,9 +233,14 @@ test "the catalog agrees with keeping every snapshot whole" (capacity: Few, step
 
     expect rig.catalog.snapshots.size == model.size
     expect rig.catalog.used() == model_space(model, rig.live) and rig.side.size <= capacity
+    expect rig.catalog.used_by_protected()
+      == model_space(model.filter(one => one.is_protected), rig.live)
     for at, snapshot in model {
       expect rig.pages_of(snapshot.name) == snapshot.pages
-      expect rig.catalog.costs()[at].copies == model_space([snapshot], rig.live)
+      copies = model_space([snapshot], rig.live)
+      freed = model_space(model, rig.live)
+        - model_space(model.filter(other => other != snapshot), rig.live)
+      expect rig.catalog.costs()[at] == Cost { copies, shared: copies - freed, freed }
     }
   }
 }

@@ -27,6 +27,25 @@ spec fn Catalog.location_of(self, id: Id, page: Size) -> Location? {
   Location { place: :side(slot), checksum: (try @slots[slot]).checksum }
 }
 
+spec fn reads(snapshot: Snapshot, slot: PageCopy?) -> Bool {
+  slot is some(held) and held.readers.first <= snapshot.id < held.readers.end
+}
+
+// Whether the snapshot at this position reads the slot, and another does too.
+spec fn is_shared(slot: PageCopy?, snapshots: [Snapshot], at: Int) -> Bool {
+  (any i, own in snapshots { i == at and reads(own, slot) })
+    and any i, other in snapshots { i != at and reads(other, slot) }
+}
+
+// How many of a snapshot's pages it reads from the side area.
+spec fn Catalog.pages_in_side_area(self, snapshot: Snapshot) -> Int {
+  range_list(0, snapshot.page_count).count(page => @is_in_side_area(snapshot.id, page))
+}
+
+spec fn Catalog.is_in_side_area(self, id: Id, page: Int) -> Bool {
+  0 <= page < @live.size and @location_of(id, page) is some(location) and location.place is :side(_)
+}
+
 spec fn pages_stay_put(before: Catalog, after: Catalog) -> Bool {
   every snapshot in after.snapshots {
     every page in 0..before.live.size {
@@ -160,4 +179,62 @@ proof fn copied_once(
   if written.keys().find(page) is some(at) {
     count_differs_at(replaced, at, held => is_copy_for(held, id, page), _ => false)
   }
+}
+
+proof fn copies_are_shared_or_own(slots: [PageCopy?], snapshots: [Snapshot], at: Int) {
+  require 0 <= at < snapshots.size
+  claim stored_versions(slots).count(readers => readers.has(snapshots[at].id))
+    == slots.count(slot => is_shared(slot, snapshots, at))
+      + stored_versions(slots).count(readers => is_read_only_by(readers, snapshots, at))
+}
+
+// Each copy that a snapshot reads is of a different one of its pages.
+proof fn copies_are_pages(catalog: Catalog, snapshot: Snapshot) {
+  require catalog.snapshots.has(snapshot)
+  claim stored_versions(catalog.slots).count(readers => readers.has(snapshot.id))
+    == catalog.pages_in_side_area(snapshot)
+
+  copies_below(catalog, snapshot, snapshot.page_count)
+  read_by_one(catalog.slots, snapshot)
+  prove every slot in catalog.slots {
+    if slot is some(held) and reads(snapshot, slot) { held.page < snapshot.page_count }
+  } by {
+    if slot is some(held) {
+      count_range(catalog.slots, other => serves(other, snapshot.id, held.page))
+    }
+  }
+
+  prove catalog.slots.count(slot => reads_below(snapshot, slot, snapshot.page_count))
+    == catalog.slots.count(slot => reads(snapshot, slot))
+}
+
+spec fn reads_below(snapshot: Snapshot, slot: PageCopy?, end: Int) -> Bool {
+  reads(snapshot, slot) and slot is some(held) and held.page < end
+}
+
+proof fn copies_below(catalog: Catalog, snapshot: Snapshot, end: Int) {
+  require catalog.snapshots.has(snapshot), 0 <= end <= snapshot.page_count
+  decreases end
+  claim catalog.slots.count(slot => reads_below(snapshot, slot, end))
+    == range_list(0, end).count(page => catalog.is_in_side_area(snapshot.id, page))
+
+  if end > 0 {
+    copies_below(catalog, snapshot, end - 1)
+    page_is_found(catalog, snapshot, end - 1)
+    prove catalog.slots.count(slot => reads_below(snapshot, slot, end))
+      == catalog.slots.count(slot => reads_below(snapshot, slot, end - 1))
+        + copies_for(catalog.slots, snapshot.id, end - 1)
+    prove copies_for(catalog.slots, snapshot.id, end - 1)
+      == Int(catalog.is_in_side_area(snapshot.id, end - 1))
+  }
+}
+
+proof fn read_by_one(slots: [PageCopy?], snapshot: Snapshot) {
+  claim stored_versions(slots).count(readers => readers.has(snapshot.id))
+    == slots.count(slot => reads(snapshot, slot))
+}
+
+proof fn read_by_any(slots: [PageCopy?], some_snapshots: [Snapshot]) {
+  claim snapshots.space(stored_versions(slots), some_snapshots)
+    == slots.count(slot => slot is some(held) and is_read(held.readers, some_snapshots))
 }

@@ -27,7 +27,7 @@ pub fn snapshot_table(catalog: Catalog) -> Text {
       if snapshot.is_protected { "yes" } else { "no" },
       "{snapshot.priority}",
       "{cost.copies}",
-      "{cost.copies - cost.freed}",
+      "{cost.shared}",
       "{cost.freed}",
     ])
   }

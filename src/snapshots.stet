@@ -17,6 +17,7 @@ pub data Snapshot {
 
 pub fn protected_among(snapshots: [Snapshot]) -> List<Snapshot> {
   claim every snapshot in snapshots { result.has(snapshot) == snapshot.is_protected }
+  claim every snapshot in result { snapshots.has(snapshot) }
   claim if in_order(snapshots) { in_order(result) }
 
   snapshots.filter(snapshot => snapshot.is_protected)
