@@ -1,6 +1,6 @@
 // The catalog says where each snapshot's pages are, and decides what a write has to copy first.
 // It touches no file: the pager carries out what it decides.
-part catalog_rules, catalog_saved
+part catalog_lemmas, catalog_rules, catalog_saved
 
 import bytes { Bytes }
 import ./eviction

@@ -1,4 +1,4 @@
-// The terms that the catalog's claims use, and the proof that a write keeps a snapshot's pages.
+// The terms that the catalog's claims use.
 part of catalog
 
 // A snapshot has at least the pages of the one before it, and at most those of the live file.
@@ -109,132 +109,4 @@ spec fn is_marked(
       none => after[page] == before[page]
     }
   }
-}
-
-// A retained snapshot can find each of its pages, and no other.
-pub proof fn page_is_found(catalog: Catalog, snapshot: Snapshot, page: Size) {
-  require catalog.snapshots.has(snapshot)
-  claim (catalog.location_of(snapshot.id, page) is not none) == (page < snapshot.page_count)
-
-  count_range(catalog.slots, slot => serves(slot, snapshot.id, page))
-}
-
-// The snapshot either had a copy, which stays, or read the live page, which is copied if it's
-// written.
-proof fn write_keeps_page(
-  before: Catalog,
-  after: Catalog,
-  snapshot: Snapshot,
-  page: Size,
-  written: Map<Size, u32>,
-  replaced: [PageCopy],
-  moves: [Move],
-) {
-  require before.snapshots.has(snapshot), after.snapshots.has(snapshot), page < snapshot.page_count
-  require is_marked(before.live, after.live, written, before.next_id)
-  require side_area.preserves(before.slots, after.slots, replaced, after.snapshots, moves)
-  require if written.has(page) { replaced.has(before.copy_of(page)) }
-  require every held in replaced {
-    if held.page == page { written.has(page) and held == before.copy_of(page) }
-  }
-
-  claim page_survives(before, after, snapshot.id, page, written, moves)
-
-  page_is_found(before, snapshot, page)
-}
-
-proof fn fewer_snapshots_grow(all: [Snapshot], kept: [Snapshot], live_size: Int) {
-  require in_order(all), in_order(kept), pages_only_grow(all, live_size)
-  require every snapshot in kept { all.has(snapshot) }
-  claim pages_only_grow(kept, live_size)
-
-  prove every j in 0..all.size {
-    every i in 0..j { all[i].id < all[j].id }
-  }
-
-  prove every j in 0..all.size {
-    every i in 0..j { all[i].page_count <= all[j].page_count }
-  }
-}
-
-// A write offers one copy of each of its pages, to the snapshots that read the live one.
-proof fn copied_once(
-  before: Catalog,
-  written: Map<Size, u32>,
-  replaced: [PageCopy],
-  id: Id,
-  page: Size,
-) {
-  require id < before.next_id, page < before.live.size, replaced.size == written.size
-  require every at, key in written.keys() {
-    key < before.live.size
-      and replaced[at].page == key
-      and replaced[at].readers
-        == Readers { first: before.live[key].first_reader, end: before.next_id }
-  }
-
-  claim replaced.count(held => is_copy_for(held, id, page))
-    == Int(written.has(page) and before.live[page].first_reader <= id)
-
-  if written.keys().find(page) is some(at) {
-    count_differs_at(replaced, at, held => is_copy_for(held, id, page), _ => false)
-  }
-}
-
-proof fn copies_are_shared_or_own(slots: [PageCopy?], snapshots: [Snapshot], at: Int) {
-  require 0 <= at < snapshots.size
-  claim stored_versions(slots).count(readers => readers.has(snapshots[at].id))
-    == slots.count(slot => is_shared(slot, snapshots, at))
-      + stored_versions(slots).count(readers => is_read_only_by(readers, snapshots, at))
-}
-
-// Each copy that a snapshot reads is of a different one of its pages.
-proof fn copies_are_pages(catalog: Catalog, snapshot: Snapshot) {
-  require catalog.snapshots.has(snapshot)
-  claim stored_versions(catalog.slots).count(readers => readers.has(snapshot.id))
-    == catalog.pages_in_side_area(snapshot)
-
-  copies_below(catalog, snapshot, snapshot.page_count)
-  read_by_one(catalog.slots, snapshot)
-  prove every slot in catalog.slots {
-    if slot is some(held) and reads(snapshot, slot) { held.page < snapshot.page_count }
-  } by {
-    if slot is some(held) {
-      count_range(catalog.slots, other => serves(other, snapshot.id, held.page))
-    }
-  }
-
-  prove catalog.slots.count(slot => reads_below(snapshot, slot, snapshot.page_count))
-    == catalog.slots.count(slot => reads(snapshot, slot))
-}
-
-spec fn reads_below(snapshot: Snapshot, slot: PageCopy?, end: Int) -> Bool {
-  reads(snapshot, slot) and slot is some(held) and held.page < end
-}
-
-proof fn copies_below(catalog: Catalog, snapshot: Snapshot, end: Int) {
-  require catalog.snapshots.has(snapshot), 0 <= end <= snapshot.page_count
-  decreases end
-  claim catalog.slots.count(slot => reads_below(snapshot, slot, end))
-    == range_list(0, end).count(page => catalog.is_in_side_area(snapshot.id, page))
-
-  if end > 0 {
-    copies_below(catalog, snapshot, end - 1)
-    page_is_found(catalog, snapshot, end - 1)
-    prove catalog.slots.count(slot => reads_below(snapshot, slot, end))
-      == catalog.slots.count(slot => reads_below(snapshot, slot, end - 1))
-        + copies_for(catalog.slots, snapshot.id, end - 1)
-    prove copies_for(catalog.slots, snapshot.id, end - 1)
-      == Int(catalog.is_in_side_area(snapshot.id, end - 1))
-  }
-}
-
-proof fn read_by_one(slots: [PageCopy?], snapshot: Snapshot) {
-  claim stored_versions(slots).count(readers => readers.has(snapshot.id))
-    == slots.count(slot => reads(snapshot, slot))
-}
-
-proof fn read_by_any(slots: [PageCopy?], some_snapshots: [Snapshot]) {
-  claim snapshots.space(stored_versions(slots), some_snapshots)
-    == slots.count(slot => slot is some(held) and is_read(held.readers, some_snapshots))
 }
