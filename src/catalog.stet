@@ -256,6 +256,9 @@ pub fn Catalog.locate(self, snapshot: Snapshot) -> List<Location> {
 
 // Adds a page at the end of the live file. No snapshot has that page, so nothing is copied.
 pub fn Catalog.append(edit self, checksum: u32) {
+  claim identical(self, Catalog { ..old self, live: @live })
+  claim @live == old @live + [LivePage { first_reader: @next_id, checksum }]
+
   @live.push(LivePage { first_reader: @next_id, checksum })
 }
 
@@ -264,6 +267,7 @@ pub fn Catalog.append(edit self, checksum: u32) {
 pub fn Catalog.overwrite(edit self, checksums: Map<Size, u32>) -> WritePlan {
   claim if fails { identical(self, old self) }
   claim if succeeds { is_marked(old @live, @live, checksums, @next_id) }
+  claim if succeeds { moves_fill_slots(old self, self, result.moves) }
   claim every snapshot in @snapshots { (old @snapshots).has(snapshot) }
 
   // It's refused exactly when the protected snapshots don't fit, and gives up no other for nothing.

@@ -17,7 +17,7 @@ spec fn finds_each_page_once(snapshots: [Snapshot], live: [LivePage], slots: [Pa
 }
 
 // Where the snapshot with this id finds a page.
-spec fn Catalog.location_of(self, id: Id, page: Size) -> Location? {
+pub spec fn Catalog.location_of(self, id: Id, page: Size) -> Location? {
   current = try @live.get(page)
   if current.first_reader <= id {
     return Location { place: :live(page), checksum: current.checksum }
@@ -69,8 +69,18 @@ spec fn keeps_protected(before: Catalog, after: Catalog) -> Bool {
   }
 }
 
+// Whether each move fills a slot that's for its page, and every new slot is filled by one.
+pub spec fn moves_fill_slots(before: Catalog, after: Catalog, moves: [Move]) -> Bool {
+  (every move in moves {
+    after.slots.get(move.slot) is some(some(held)) and held.page == move.page
+  })
+    and every slot, entry in after.slots {
+      slot < before.slots.size or entry is none or any move in moves { move.slot == slot }
+    }
+}
+
 // Whether a snapshot can still read a page after a write, and gets the same bytes.
-spec fn page_survives(
+pub spec fn page_survives(
   before: Catalog,
   after: Catalog,
   id: Id,
@@ -97,7 +107,7 @@ spec fn same_bytes(was: Location, now: Location, written: Map<Size, u32>, moves:
   }
 }
 
-spec fn is_marked(
+pub spec fn is_marked(
   before: [LivePage],
   after: [LivePage],
   checksums: Map<Size, u32>,

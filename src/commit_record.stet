@@ -1,7 +1,11 @@
 // The contents of the catalog file. Replacing that file is what commits a change.
+part commit_rules
+
 import bytes { Bytes }
 import crc
-import ./catalog { Catalog }
+import ./catalog { Catalog, Location, Place }
+import ./side_area { Move }
+import ./snapshots { Id }
 
 pub const page_size = 4096
 
@@ -19,6 +23,19 @@ pub fn checksum(contents: [u8]) -> u32 { crc.crc32c(0, contents) }
 
 pub fn CommitRecord.has_pending(self) -> Bool {
   not (@side.pages.is_empty() and @live.pages.is_empty())
+}
+
+// Adds pages at the end of the live file.
+pub fn CommitRecord.append_pages(edit self, take pages: List<Page>) {
+  claim is_appended(old self, self, old pages)
+
+  for done, contents in take pages {
+    invariant is_appended(old self, self, (old pages)[..done])
+
+    page = @catalog.live.size
+    @catalog.append(checksum(contents))
+    @live.pages[page] = contents
+  }
 }
 
 // The record's bytes are followed by their checksum.

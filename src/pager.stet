@@ -10,6 +10,7 @@
 import io
 import ./catalog { Catalog, Location }
 import ./commit_record { CommitRecord, Page, Pending, checksum, page_size }
+import ./side_area { Move }
 import ./snapshots { Snapshot }
 
 pub type StoreError =
@@ -75,6 +76,9 @@ fn load(folder: Path) -> CommitRecord {
 fn save(folder: Path, record: CommitRecord) { io.save("{folder}/catalog", record.encode()) }
 
 fn Pager.commit(edit self, take record: CommitRecord) {
+  proved require commit_record.is_safe_commit(@record, record)
+  claim identical(@record, if succeeds { old record } else { old @record })
+
   save(@folder, record) catch e { fail StoreError.commit_failed(e) }
   @record = record
 }
@@ -98,8 +102,10 @@ fn read_page(file: io.File, pending: Pending, number: Size) -> Page? {
   Page.of(try file.read_exact(number * page_size, page_size))
 }
 
-// Commits a change to the snapshots. `change` must leave the pages alone.
+// Commits a change to the snapshots.
 pub fn Pager.change_snapshots<T: Owned, E>(edit self, change: fn(edit Catalog) -> T fails E) -> T {
+  claim @record.catalog.live == old @record.catalog.live
+
   var record = copy @record
   answer = change(edit record.catalog)
   @commit(record)
@@ -109,6 +115,19 @@ pub fn Pager.change_snapshots<T: Owned, E>(edit self, change: fn(edit Catalog) -
 // Commits the changes, and returns the snapshots that were given up for them. Follow it with
 // `checkpoint`.
 pub fn Pager.write(edit self, take changes: Changes) -> List<Snapshot> {
+  // The edit is in one commit, which has precisely its pages. If it fails, no snapshot is lost.
+  claim if succeeds {
+    commit_record.has_edit(
+      old @record.catalog,
+      @record,
+      old changes.overwritten,
+      old changes.appended,
+    )
+  }
+
+  claim if fails { identical(@record.catalog, old @record.catalog) }
+  claim Pager.commit.calls.size <= 1
+
   @checkpoint()
   if changes.overwritten.is_empty() and changes.appended.is_empty() { return [] }
 
@@ -118,24 +137,48 @@ pub fn Pager.write(edit self, take changes: Changes) -> List<Snapshot> {
     live: Pending { old_count: @record.catalog.live.size },
   }
 
-  checksums = Map.of_pairs(changes.overwritten.map((page, contents) => (page, checksum(contents))))
+  checksums = checksums_of(changes.overwritten)
   plan = record.catalog.overwrite(checksums)
-  originals = @record.catalog.locate_live()
-  for move in plan.moves { record.side.pages[move.slot] = @read(originals[move.page]) }
-
+  record.side.pages = @read_originals(plan.moves)
   record.live.pages = take changes.overwritten
-  for contents in take changes.appended {
-    page = record.catalog.live.size
-    record.catalog.append(checksum(contents))
-    record.live.pages[page] = contents
-  }
+  proof commit_record.overwriting_is_safe(@record, record, checksums, plan.moves)
+
+  spec overwritten = record
+  record.append_pages(take changes.appended)
+  proof commit_record.appending_is_safe(@record, overwritten, record, old changes.appended)
 
   @commit(record)
   plan.given_up
 }
 
+fn checksums_of(pages: Map<Size, Page>) -> Map<Size, u32> {
+  claim commit_record.are_checksums(result, pages)
+
+  var checksums = Map<Size, u32>()
+  for page, contents in pages { checksums[page] = checksum(contents) }
+  checksums
+}
+
+// Returns the live page that each move copies, by the slot that it goes to.
+fn Pager.read_originals(self, moves: [Move]) -> Map<Size, Page> {
+  claim if succeeds { commit_record.has_originals(result, @record.catalog, moves) }
+
+  originals = @record.catalog.locate_live()
+  var copies = Map<Size, Page>()
+  for done, move in moves {
+    invariant commit_record.has_originals(copies, @record.catalog, moves[..done])
+
+    copies[move.slot] = @read(originals[move.page])
+  }
+
+  copies
+}
+
 // Puts the pending pages in their files. It's safe to repeat, and if it fails nothing is lost.
 pub fn Pager.checkpoint(edit self) {
+  claim identical(@record.catalog, old @record.catalog)
+  claim if succeeds { not @record.has_pending() }
+
   if not @record.has_pending() { return }
   write_pages(@side, @record.side)
   write_pages(@live, @record.live)
