@@ -30,6 +30,9 @@ pub fn list_shots(folder: Path, names: [Name], snapshot: Name?) -> Text {
 
 // Makes all of `change`'s edits as one write.
 pub fn edit_shots<E>(folder: Path, change: fn(edit ShotList) fails E) -> Text {
+  claim Pager.write.calls.size <= 1 except [change]
+  claim if succeeds { Pager.write returned _ }
+
   var store = pager.open_to_write(folder)
   var shots = load_shots(store, store.record.catalog.locate_live())
   change(edit shots)

@@ -47,8 +47,15 @@ pub fn CommitRecord.encode(self) -> List<u8> {
 
 // Returns none if the file is damaged.
 pub fn decode(file: [u8]) -> CommitRecord? {
+  claim if result is not none {
+    file.size >= 4 and file.be32(file.size - 4) == checksum(file[..file.size - 4])
+  }
+
   end = file.size - 4
   expected = try file.be32(end)
   if checksum(file[..end]) != expected { return none }
   bytes.try_decode<CommitRecord>(file[..end])
 }
+
+// Whatever is committed can be loaded again.
+pub proof fn record_reads_back(record: CommitRecord) { claim decode(record.encode()) == record }

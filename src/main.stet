@@ -10,6 +10,16 @@ import ./shot { Edit, Fields, Name }
 import ./shot_list { ListError }
 import ./spreadsheet { BadSheet }
 
+// No command writes to the store in another way, so the claims of these functions cover them all.
+claim never uses files except [
+  files.read,
+  io.lock,
+  pager.create,
+  pager.open_to_write,
+  pager.Pager.commit,
+  pager.Pager.checkpoint,
+]
+
 // Keeps a shot list, and snapshots of how it stood at each review.
 data Options {
   store: cli.File?,  // the store's folder (default: shots.store)

@@ -73,11 +73,19 @@ fn load(folder: Path) -> CommitRecord {
   commit_record.decode(io.read("{folder}/catalog")) else fail StoreError.damaged_catalog
 }
 
-fn save(folder: Path, record: CommitRecord) { io.save("{folder}/catalog", record.encode()) }
+fn save(folder: Path, record: CommitRecord) {
+  claim before io.save(_, contents, durable) { durable and contents == record.encode() }
+  claim if succeeds { io.save returned _ }
+
+  io.save("{folder}/catalog", record.encode())
+}
 
 fn Pager.commit(edit self, take record: CommitRecord) {
   proved require commit_record.is_safe_commit(@record, record)
   claim identical(@record, if succeeds { old record } else { old @record })
+  claim before save(folder, saved) { folder == old @folder and identical(saved, old record) }
+  claim if succeeds { save returned _ }
+  claim never uses files except [save]
 
   save(@folder, record) catch e { fail StoreError.commit_failed(e) }
   @record = record
@@ -85,6 +93,9 @@ fn Pager.commit(edit self, take record: CommitRecord) {
 
 pub fn Pager.read(self, location: Location) -> Page {
   claim if succeeds { checksum(result) == location.checksum }
+
+  // A pending page comes from the record, whatever state its file was left in.
+  claim if @record.holds(location) { succeeds and @record.pending_at(location.place) == result }
 
   found = match location.place {
     :live(page) => read_page(@live, @record.live, page)
@@ -105,6 +116,7 @@ fn read_page(file: io.File, pending: Pending, number: Size) -> Page? {
 // Commits a change to the snapshots.
 pub fn Pager.change_snapshots<T: Owned, E>(edit self, change: fn(edit Catalog) -> T fails E) -> T {
   claim @record.catalog.live == old @record.catalog.live
+  claim if succeeds { Pager.commit returned _ }
 
   var record = copy @record
   answer = change(edit record.catalog)
@@ -127,6 +139,10 @@ pub fn Pager.write(edit self, take changes: Changes) -> List<Snapshot> {
 
   claim if fails { identical(@record.catalog, old @record.catalog) }
   claim Pager.commit.calls.size <= 1
+  claim if succeeds {
+    Pager.commit returned _
+      or (old changes.overwritten.is_empty() and old changes.appended.is_empty())
+  }
 
   @checkpoint()
   if changes.overwritten.is_empty() and changes.appended.is_empty() { return [] }
@@ -179,6 +195,21 @@ pub fn Pager.checkpoint(edit self) {
   claim identical(@record.catalog, old @record.catalog)
   claim if succeeds { not @record.has_pending() }
 
+  // Only pending pages are written, and the record keeps them until both files are synced.
+  claim before write_pages(file, pending) {
+    (file.name == old @side.name and identical(pending, old @record.side))
+      or (file.name == old @live.name and identical(pending, old @record.live))
+  }
+
+  claim before save(folder, settled) {
+    folder == old @folder
+      and identical(settled.catalog, old @record.catalog)
+      and has_written(old @side.name, old @record.side)
+      and has_written(old @live.name, old @record.live)
+  }
+
+  claim never uses files except [write_pages, save]
+
   if not @record.has_pending() { return }
   write_pages(@side, @record.side)
   write_pages(@live, @record.live)
@@ -187,7 +218,32 @@ pub fn Pager.checkpoint(edit self) {
   @record = settled
 }
 
+spec fn has_written(name: Text, pages: Pending) -> Bool {
+  any write_pages(file, pending) returned _ { file.name == name and identical(pending, pages) }
+}
+
 fn write_pages(file: io.File, pending: Pending) {
+  // It writes the pending pages in their places, and nothing else, and then syncs them.
+  claim before io.File.write_at(_, at, data) {
+    any number, contents in pending.pages { at == number * page_size and data == contents }
+  }
+
+  claim before io.File.resize(_, size) {
+    size == pending.old_count * page_size and not pending.pages.is_empty()
+  }
+
+  claim if succeeds {
+    every number, contents in pending.pages {
+      io.File.write_at(at: number * page_size, data: contents) returned _
+    }
+  }
+
+  claim if succeeds {
+    after io.File.write_at returned _ { io.File.sync returned _ }
+  }
+
+  claim never uses files except [io.File.size, io.File.resize, io.File.write_at, io.File.sync]
+
   if pending.pages.is_empty() { return }
 
   // If an earlier try grew the file and its sync failed, that space may never reach the disk, even
