@@ -10,7 +10,7 @@ import ./spreadsheet
 
 fn load_shots(store: Pager, locations: [Location]) -> ShotList {
   var shots = ShotList()
-  for location in locations { shots.load_page(store.read(location)) }
+  for location in locations { shots = shots.with_page(store.read(location)) }
   shots
 }
 

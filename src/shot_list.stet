@@ -25,16 +25,49 @@ pub type ShotList {
   // The search for room resumes here, so that a long import doesn't go over full pages again.
   search_from: Size = 0,
 }
+  claim @search_from <= @pages.size
+
+  // Each shot is on just one page, and `page_of` knows which.
+  claim is_index(@page_of, @pages)
+
+spec fn is_index(page_of: Map<Text, Size>, pages: [ShotPage]) -> Bool {
+  finds_all = every number, page in pages {
+    page.shots.all_distinct(shot => shot.name)
+      and every shot in page.shots { page_of.get(shot.name) == number }
+  }
+
+  has_no_other = every name, number in page_of {
+    number < pages.size and any shot in pages[number].shots { shot.name == name }
+  }
+
+  finds_all and has_no_other
+}
+
+// Whether any page has this shot.
+spec fn ShotList.has(self, shot: Shot) -> Bool {
+  any page in @pages { page.shots.has(shot) }
+}
+
+// Whether the lists have the same shots, apart from any with this name.
+spec fn same_except(before: ShotList, after: ShotList, name: Str) -> Bool {
+  every shot: Shot { shot.name == name or after.has(shot) == before.has(shot) }
+}
 
 pub fn ShotList.new() -> ShotList { ShotList {} }
 
 // Adds the next of the stored pages. They must all be loaded before the first edit.
-pub fn ShotList.load_page(edit self, contents: Page) {
+pub fn ShotList.with_page(take self, contents: Page) -> ShotList {
   number = @pages.size
   page = decode_page(contents) else fail ListError.unreadable_page(number)
-  for shot in page.shots { @page_of[shot.name] = number }
+  for done, shot in page.shots {
+    invariant is_index(@page_of, @pages + [ShotPage { ..page, shots: page.shots[..done] }])
+
+    if @page_of.put(shot.name, number) is not none { fail ListError.unreadable_page(number) }
+  }
+
   @pages.push(page)
   @stored_pages = @pages.size
+  self
 }
 
 fn decode_page(contents: Page) -> ShotPage? {
@@ -55,17 +88,32 @@ fn size_of(shot: Shot) -> Int { bytes.encode(shot).size }
 
 // Returns all the shots, in order of name.
 pub fn ShotList.shots(self) -> List<Shot> {
+  claim every shot: Shot { result.has(shot) == @has(shot) }
+  claim result.size == @pages.sum(page => page.shots.size)
+  claim every i in 1..result.size { result[i - 1].name <= result[i].name }
+
   var all = @pages.flat_map(page => copy page.shots)
   all.sort_by(shot => shot.name[..])
   all
 }
 
 pub fn ShotList.get(self, name: Str) -> read Shot? {
+  claim every shot: Shot { (result == shot) == (@has(shot) and shot.name == name) }
+
   @pages[try @page_of.get(name)].shots.first_where(shot => shot.name == name)
 }
 
 // Edits a shot, or adds it if it's new.
 pub fn ShotList.set(edit self, change: Edit) {
+  claim same_except(old self, self, change.name)
+  spec wanted = ((old self).get(change.name) else Shot { name: change.name }).edited(change.fields)
+  claim if succeeds { @has(wanted) }
+
+  // Only a shot that's too large for a page is refused. That, or an edit that's already so, changes
+  // nothing.
+  claim if fails { size_of(wanted) > max_shot_size }
+  claim if fails or (old self).has(wanted) { identical(self, old self) }
+
   before = copy @get(change.name)
   shot = (before else Shot { name: change.name }).edited(change.fields)
   if before == shot { return }
@@ -88,6 +136,11 @@ pub fn ShotList.set(edit self, change: Edit) {
 }
 
 pub fn ShotList.remove(edit self, name: Str) {
+  claim same_except(old self, self, name)
+  claim not @page_of.has(name) and @pages.size == old @pages.size
+  claim fails == ((old self).get(name) is none)
+  claim if fails { identical(self, old self) }
+
   number = @page_of.swap_remove(name) else fail ListError.no_such_shot(name)
   edit page = @pages[number]
   at = page.shots.find_where(shot => shot.name == name) else panic("page_of knows each shot's page")
@@ -97,6 +150,9 @@ pub fn ShotList.remove(edit self, name: Str) {
 
 // Returns the number of a page with room for a new shot, and adds a page if it has to.
 fn ShotList.find_room(edit self, size: Int) -> Size {
+  claim result < @pages.size and identical(@page_of, old @page_of)
+  claim @pages == old @pages or @pages == old @pages + [ShotPage {}]
+
   while @search_from < @pages.size {
     page = @pages[@search_from]
     if page.shots.is_empty() or page.size + size <= fill_size { return @search_from }

@@ -6,7 +6,7 @@ fn noting(name: Str, note_size: Size) -> Edit {
 
 fn load(file: [Page]) -> ShotList {
   var list = ShotList()
-  for contents in file { list.load_page(contents) }
+  for contents in file { list = list.with_page(contents) }
   list
 }
 
@@ -62,6 +62,12 @@ test "a shot may fill a page, and no more" {
   list.set(noting("a", largest))
   expect list.set(noting("a", largest + 1)) fails ListError.too_large("a")
   expect load(list.changes().appended).shots() == [Shot { name: "a", note: "x".repeat(largest) }]
+}
+
+test "a page is refused if it can't be read, or repeats a shot" {
+  pages = three_pages()
+  expect load([pages[0], List.filled(page_size, u8(255))]) fails ListError.unreadable_page(1)
+  expect load([pages[0], pages[1], pages[0]]) fails ListError.unreadable_page(2)
 }
 
 type Key = a | b | c | d | e
