@@ -3,6 +3,8 @@
 // Each overwritten page may cost a slot in the side area, so a shot stays on its page for as long
 // as it fits there, and an edit that changes nothing writes nothing. A page has a two-byte count,
 // that many shots, and then zeros.
+part shot_list_rules
+
 import bytes
 import ./commit_record { Page, page_size }
 import ./pager { Changes }
@@ -22,6 +24,8 @@ pub type ShotList {
   pages: List<ShotPage> = [],
   page_of: Map<Text, Size> = Map(),
   stored_pages: Size = 0,
+  // The shots that each stored page had when it was loaded.
+  loaded: ProofOnly<List<List<Shot>>> = proof_only([]),
   // The search for room resumes here, so that a long import doesn't go over full pages again.
   search_from: Size = 0,
 }
@@ -30,33 +34,27 @@ pub type ShotList {
   // Each shot is on just one page, and `page_of` knows which.
   claim is_index(@page_of, @pages)
 
-spec fn is_index(page_of: Map<Text, Size>, pages: [ShotPage]) -> Bool {
-  finds_all = every number, page in pages {
-    page.shots.all_distinct(shot => shot.name)
-      and every shot in page.shots { page_of.get(shot.name) == number }
+  // A page that isn't marked as changed is as it was loaded.
+  claim @loaded.size == @stored_pages <= @pages.size
+  claim every number, shots in @loaded {
+    @pages[number].is_changed or @pages[number].shots == shots
   }
-
-  has_no_other = every name, number in page_of {
-    number < pages.size and any shot in pages[number].shots { shot.name == name }
-  }
-
-  finds_all and has_no_other
-}
-
-// Whether any page has this shot.
-spec fn ShotList.has(self, shot: Shot) -> Bool {
-  any page in @pages { page.shots.has(shot) }
-}
-
-// Whether the lists have the same shots, apart from any with this name.
-spec fn same_except(before: ShotList, after: ShotList, name: Str) -> Bool {
-  every shot: Shot { shot.name == name or after.has(shot) == before.has(shot) }
-}
+  claim every method { @loaded == old @loaded }
 
 pub fn ShotList.new() -> ShotList { ShotList {} }
 
-// Adds the next of the stored pages. They must all be loaded before the first edit.
+// Adds the next of the stored pages.
 pub fn ShotList.with_page(take self, contents: Page) -> ShotList {
+  proved require @is_unedited()
+  claim if succeeds {
+    result.is_unedited() and result.loaded.size == old @loaded.size + 1
+  }
+
+  claim if succeeds { (old @loaded).is_prefix_of(result.loaded) }
+  claim every shots: List<Shot> {
+    if succeeds and lays_out(contents, shots) { result.loaded.last() == shots }
+  }
+
   number = @pages.size
   page = decode_page(contents) else fail ListError.unreadable_page(number)
   for done, shot in page.shots {
@@ -65,18 +63,39 @@ pub fn ShotList.with_page(take self, contents: Page) -> ShotList {
     if @page_of.put(shot.name, number) is not none { fail ListError.unreadable_page(number) }
   }
 
+  @loaded = proof_only(@loaded + [page.shots])
   @pages.push(page)
   @stored_pages = @pages.size
   self
 }
 
 fn decode_page(contents: Page) -> ShotPage? {
+  claim if result is some(page) { not page.is_changed }
+  claim every all: List<Shot> {
+    if lays_out(contents, all) { result is some(page) and page.shots == all }
+  }
+
   var shots = List<Shot>(), at = header_size
-  for _ in 0..try contents.be16(0) { shots.push(try bytes.try_decode_at<Shot>(contents, edit at)) }
+  for done in 0..try contents.be16(0) {
+    invariant every all: List<Shot> {
+      if lays_out(contents, all) { shots == all[..done] and at == layout(all[..done]).size }
+    }
+
+    prove every all: List<Shot> {
+      if lays_out(contents, all) { appears_at(contents, bytes.written(all[done]), at) }
+    } by {
+      shot_is_in_place(contents, all, done)
+    }
+
+    shots.push(try bytes.try_decode_at<Shot>(contents, edit at))
+  }
+
   ShotPage { shots, size: at }
 }
 
 fn ShotPage.encode(self) -> Page {
+  claim lays_out(result, @shots)
+
   var contents = List<u8>()
   contents.put_be16(u16(@shots.size))
   for shot in @shots { bytes.encode_to(shot, edit contents) }
@@ -165,8 +184,40 @@ fn ShotList.find_room(edit self, size: Int) -> Size {
 
 // Returns the pages that the edits have changed or added.
 pub fn ShotList.changes(self) -> Changes {
+  // Every page is either written with the shots that it has now, or still has those it was loaded
+  // with.
+  claim result.appended.size == @pages.size - @stored_pages
+  claim every at, contents in result.appended {
+    lays_out(contents, @pages[@stored_pages + at].shots)
+  }
+
+  claim every number, shots in @loaded {
+    match result.overwritten.get(number) {
+      some(contents) => lays_out(contents, @pages[number].shots)
+      none => @pages[number].shots == shots
+    }
+  }
+
+  // No other page is written, since that could cost a snapshot.
+  claim every number, _ in result.overwritten {
+    number < @stored_pages and @pages[number].is_changed
+  }
+
   var changes = Changes {}
   for number, page in @pages {
+    invariant changes.appended.size == max(number - @stored_pages, 0)
+    invariant every at, contents in changes.appended {
+      lays_out(contents, @pages[@stored_pages + at].shots)
+    }
+
+    invariant every at in 0..min(number, @stored_pages) {
+      changes.overwritten.has(at) or not @pages[at].is_changed
+    }
+
+    invariant every at, contents in changes.overwritten {
+      at < @stored_pages and @pages[at].is_changed and lays_out(contents, @pages[at].shots)
+    }
+
     if number >= @stored_pages {
       changes.appended.push(page.encode())
     } else if page.is_changed {
