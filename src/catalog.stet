@@ -49,6 +49,9 @@ pub type Catalog {
   claim every method except [overwrite] { pages_stay_put(old self, self) }
   claim every method except [overwrite, drop] { keeps_every_snapshot(old self, self) }
 
+  // Nothing but `grow` changes the limit.
+  claim every method except [grow] { @capacity == old @capacity }
+
   // A protected snapshot stays until it's unprotected.
   claim every method except [set_protection] { keeps_protected(old self, self) }
 
@@ -83,6 +86,12 @@ pub fn Catalog.take_snapshot(
   priority: Int,
   is_protected: Bool,
 ) {
+  // A name is only refused if it's taken, and then stands for the new snapshot alone.
+  claim fails == (old @snapshots).any(snapshot => snapshot.name == name)
+  claim if succeeds {
+    not @given_up.has(name) and @snapshots[..@snapshots.size - 1] == old @snapshots
+  }
+
   // The new snapshot reads the live file as it stands.
   claim if succeeds {
     @snapshots.last() is some(new)
@@ -116,6 +125,7 @@ pub fn Catalog.find(self, name: Str) -> Int {
 }
 
 pub fn Catalog.set_protection(edit self, name: Str, is_protected: Bool) {
+  claim succeeds == (old @snapshots).any(snapshot => snapshot.name == name)
   claim if succeeds { @snapshots[@find(name)].is_protected == is_protected }
   claim every at, was in old @snapshots { was.name == name or @snapshots[at] == was }
 
@@ -124,6 +134,12 @@ pub fn Catalog.set_protection(edit self, name: Str, is_protected: Bool) {
 }
 
 pub fn Catalog.set_priority(edit self, name: Str, priority: Int) {
+  claim succeeds == (old @snapshots).any(snapshot => snapshot.name == name)
+  claim if succeeds {
+    at = (old self).find(name)
+    @snapshots == (old @snapshots).with_item_at(at, Snapshot { ..(old @snapshots)[at], priority })
+  }
+
   at = @find(name)
   @snapshots[at].priority = priority
 }
@@ -135,6 +151,10 @@ pub fn Catalog.drop(edit self, name: Str) -> Int {
     at = (old self).find(name)
     not (old @snapshots)[at].is_protected and @snapshots == (old @snapshots).without(at)
   }
+
+  // An unprotected snapshot can always be dropped, and forgetting a name costs no snapshot.
+  claim if (old self).find(name) returns at { (old @snapshots)[at].is_protected or succeeds }
+  claim if (old @given_up).has(name) { succeeds and @snapshots == old @snapshots }
 
   // It frees precisely the copies that no other snapshot reads, which is the cost that was shown.
   claim frees_precisely(old @slots, @slots, @snapshots)
