@@ -281,6 +281,65 @@ test "on a full disk, an edit fails, costs no snapshot and leaves the store read
   })
 }
 
+type Damage = flipped_bit | cut_short | emptied
+
+fn damage_file(name: Str, damage: Damage) {
+  var contents = scenarios.read_file_bytes("shots.store/{name}") else panic("the store has it")
+  match damage {
+    // The last byte of a page is padding, so only the checksum can notice.
+    :flipped_bit => contents[contents.size - 1] ^= 1
+    :cut_short => _ = contents.pop()
+    :emptied => contents.clear()
+  }
+
+  write_file("shots.store/{name}", contents)
+}
+
+fn store_files() -> List<List<u8>?> {
+  ["live", "side", "catalog"].map(name => scenarios.read_file_bytes("shots.store/{name}"))
+}
+
+test "a damaged catalog stops every command, and is left as it is" with scenarios {
+  damage = each(Damage.all)
+  with_tool(() => {
+    init_full_store()
+    damage_file("catalog", damage)
+    before = store_files()
+    for command in [
+      "list", "list --at r2", "snapshots", "set a --frames 9", "snapshot r4", "drop r1",
+    ] {
+      expect run_command(command) == failure(3, "the catalog is damaged")
+    }
+
+    expect store_files() == before
+  })
+}
+
+test "a damaged live page is never shown, or copied for a snapshot" with scenarios {
+  (damage, page) = each((Damage.flipped_bit, 2), (Damage.cut_short, 2), (Damage.emptied, 0))
+  with_tool(() => {
+    init_full_store()
+    damage_file("live", damage)
+    before = store_files()
+    for command in ["list", "list --at r3", "import change.csv"] {
+      expect run_command(command) == failure(3, "page {page} of the live file is damaged")
+    }
+
+    expect store_files() == before
+  })
+}
+
+test "a damaged copy stops only the snapshots that read it" with scenarios {
+  damage = each(Damage.all)
+  with_tool(() => {
+    init_full_store()
+    before = (ok("list"), ok("list --at r3"))
+    damage_file("side", damage)
+    expect run_command("list --at r2") == failure(3, "slot 1 of the side file is damaged")
+    expect (ok("list"), ok("list --at r3")) == before
+  })
+}
+
 table Rival      | arguments: Str {
   edit_shot      | "set c --frames 5"
   read_live      | "list"
@@ -304,5 +363,105 @@ test "no edit is lost when several coordinators write at once" with scenarios {
     _ = ok("init")
     _ = simulate(only: [], () => tasks.map_index(3, number => ok("set s{number}")))
     expect ok("list").lines().size == 4
+  })
+}
+
+type Key = a | b | c
+type Review = r1 | r2 | r3
+type SidePages = Size where it <= 3
+
+// Two short shots share a page, and a long one has to move to its own.
+table Length | bytes: Size {
+  short      | 1200
+  long       | 3000
+}
+
+type Action =
+  | set(Key, Length)
+  | remove(Key)
+  | snapshot(Review, is_protected: Bool)
+  | unprotect(Review)
+  | drop(Review)
+  | power_loss
+
+type Actions = List<Action> where it.size <= 16
+
+data Reviewed { listing: Text, is_protected: Bool }
+
+// What the coordinators expect to see: each shot's words, and each review's whole listing.
+data Studio { shots: Map<Text, Text> = Map(), reviews: Map<Text, Reviewed> = Map() }
+
+// Returns whether the edit was made, and forgets the reviews that it says were given up.
+fn Studio.run_edit(edit self, command: Str) -> Bool {
+  before = store_files()
+  outcome = run_command(command)
+  if outcome.exit_code == 4 {
+    expect store_files() == before and @reviews.any((_, review) => review.is_protected)
+    return false
+  }
+
+  expect outcome.exit_code == 0
+  for line in outcome.stdout.lines() {
+    victim = @reviews.swap_remove(line.trim_prefix("gave up ").trim_suffix(" to make room"))
+    expect victim?.is_protected == false
+  }
+
+  true
+}
+
+// Returns the words of each line of a command's table, after the heading.
+fn rows_of(command: Str) -> List<List<Text>> {
+  ok(command).lines()[1..].map(line => line.words().map(word => copy word))
+}
+
+fn Studio.act(edit self, action: Action, step: Int) {
+  match action {
+    :set(key, length) => {
+      note = "x".repeat(length.bytes)
+      if @run_edit("set {key.name} --frames {step} --note {note}") {
+        @shots[key.name] = "{key.name} {step} {note}"
+      }
+    }
+    :remove(key) => if @shots.has(key.name) and @run_edit("remove {key.name}") {
+      _ = @shots.swap_remove(key.name)
+    }
+    :snapshot(review, is_protected) => if not @reviews.has(review.name) {
+      _ = ok("snapshot {review.name} {if is_protected { "--protect" } else { "" }}")
+      @reviews[review.name] = Reviewed { listing: ok("list"), is_protected }
+    }
+    :unprotect(review) => if edit @reviews.get(review.name) is some(reviewed) {
+      _ = ok("unprotect {review.name}")
+      reviewed.is_protected = false
+    }
+    :drop(review) => if @reviews.get(review.name)?.is_protected == false {
+      row = copy rows_of("snapshots").first_where(row => row[0] == review.name)
+        else panic("it's listed")
+      expect ok("drop {review.name}").starts_with("freed {row[7]} page")
+      _ = @reviews.swap_remove(review.name)
+    }
+    :power_loss => power_loss()
+  }
+}
+
+test "through any history, the list and each review read as they should" (
+  side_pages: SidePages,
+  actions: Actions,
+) with scenarios {
+  with_tool(() => {
+    _ = ok("init --side-pages {side_pages}")
+    var studio = Studio {}
+    opening: List<Action> = [
+      :set(:a, :short),
+      :set(:b, :short),
+      :set(:c, :long),
+      :snapshot(:r1, false),
+    ]
+    for step, action in opening + actions {
+      studio.act(action, step)
+      expect rows_of("list").map(row => row.join(" ")) == studio.shots.values().sorted()
+      for name, review in studio.reviews { expect ok("list --at {name}") == review.listing }
+      side = scenarios.read_file_bytes("shots.store/side") else panic("the store has it")
+      expect side.size <= side_pages * 4096
+    }
   })
 }

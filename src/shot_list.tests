@@ -30,6 +30,18 @@ test "an edit keeps the fields that it doesn't name" {
   expect list.shots() == [Shot { name: "a", status: "anim", artist: "Chloé", frames: 48 }]
 }
 
+test "each field can be set, and is kept by an edit that names none" {
+  var list = ShotList()
+  list.set(Edit {
+    name: "a",
+    fields: Fields { status: "anim", artist: "Chloé", frames: 48, note: "flou" },
+  })
+
+  list.set(Edit { name: "a", fields: Fields {} })
+  expect list.shots()
+    == [Shot { name: "a", status: "anim", artist: "Chloé", frames: 48, note: "flou" }]
+}
+
 test "a shot that grows a little overwrites only its own page" {
   var list = load(three_pages())
   list.set(noting("c", 2000))
