@@ -49,6 +49,9 @@ pub type Catalog {
   claim every method except [overwrite] { pages_stay_put(old self, self) }
   claim every method except [overwrite, drop] { keeps_every_snapshot(old self, self) }
 
+  // No method changes how many pages a snapshot has.
+  claim every method { keeps_page_counts(old self, self) }
+
   // Nothing but `grow` changes the limit.
   claim every method except [grow] { @capacity == old @capacity }
 
@@ -130,6 +133,7 @@ pub fn Catalog.set_protection(edit self, name: Str, is_protected: Bool) {
   claim every at, was in old @snapshots { was.name == name or @snapshots[at] == was }
 
   at = @find(name)
+  proof snapshots.ids_rise(@snapshots)
   @snapshots[at].is_protected = is_protected
 }
 
@@ -141,6 +145,7 @@ pub fn Catalog.set_priority(edit self, name: Str, priority: Int) {
   }
 
   at = @find(name)
+  proof snapshots.ids_rise(@snapshots)
   @snapshots[at].priority = priority
 }
 
@@ -175,6 +180,7 @@ pub fn Catalog.drop(edit self, name: Str) -> Int {
   _ = @snapshots.remove(at)
   proof snapshots.space_without(stored_versions(@slots), old @snapshots, at)
   side_area.free_unneeded(edit @slots, @snapshots)
+  proof fewer_snapshots_keep_counts(old self, self)
   used_before - @used()
 }
 
@@ -344,14 +350,8 @@ pub fn Catalog.overwrite(edit self, checksums: Map<Size, u32>) -> WritePlan {
     checksums.has(held.page) and held == (old self).copy_of(held.page)
   }
 
-  prove every snapshot in @snapshots {
-    every page in 0..snapshot.page_count {
-      page_survives(old self, self, snapshot.id, page, checksums, moves)
-    }
-  } by {
-    write_keeps_page(old self, self, snapshot, page, checksums, replaced, moves)
-  }
-
+  proof fewer_snapshots_keep_counts(old self, self)
+  proof write_keeps_pages(old self, self, checksums, replaced, moves)
   WritePlan { moves, given_up }
 }
 

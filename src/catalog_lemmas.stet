@@ -9,6 +9,30 @@ pub proof fn page_is_found(catalog: Catalog, snapshot: Snapshot, page: Size) {
   count_range(catalog.slots, slot => serves(slot, snapshot.id, page))
 }
 
+proof fn write_keeps_pages(
+  before: Catalog,
+  after: Catalog,
+  written: Map<Size, u32>,
+  replaced: [PageCopy],
+  moves: [Move],
+) {
+  require every snapshot in after.snapshots { before.snapshots.has(snapshot) }
+  require is_marked(before.live, after.live, written, before.next_id)
+  require side_area.preserves(before.slots, after.slots, replaced, after.snapshots, moves)
+  require every page, _ in written {
+    page < before.live.size and replaced.has(before.copy_of(page))
+  }
+
+  require every held in replaced { written.has(held.page) and held == before.copy_of(held.page) }
+  claim every snapshot in after.snapshots {
+    every page in 0..snapshot.page_count {
+      page_survives(before, after, snapshot.id, page, written, moves)
+    }
+  } by {
+    write_keeps_page(before, after, snapshot, page, written, replaced, moves)
+  }
+}
+
 // The snapshot either had a copy, which stays, or read the live page, which is copied if it's
 // written.
 proof fn write_keeps_page(
@@ -33,14 +57,19 @@ proof fn write_keeps_page(
   page_is_found(before, snapshot, page)
 }
 
+proof fn fewer_snapshots_keep_counts(before: Catalog, after: Catalog) {
+  require every snapshot in after.snapshots { before.snapshots.has(snapshot) }
+  claim keeps_page_counts(before, after)
+
+  snapshots.ids_rise(before.snapshots)
+}
+
 proof fn fewer_snapshots_grow(all: [Snapshot], kept: [Snapshot], live_size: Int) {
   require in_order(all), in_order(kept), pages_only_grow(all, live_size)
   require every snapshot in kept { all.has(snapshot) }
   claim pages_only_grow(kept, live_size)
 
-  prove every j in 0..all.size {
-    every i in 0..j { all[i].id < all[j].id }
-  }
+  snapshots.ids_rise(all)
 
   prove every j in 0..all.size {
     every i in 0..j { all[i].page_count <= all[j].page_count }

@@ -46,11 +46,17 @@ spec fn Catalog.is_in_side_area(self, id: Id, page: Int) -> Bool {
   0 <= page < @live.size and @location_of(id, page) is some(location) and location.place is :side(_)
 }
 
-spec fn pages_stay_put(before: Catalog, after: Catalog) -> Bool {
+pub spec fn pages_stay_put(before: Catalog, after: Catalog) -> Bool {
   every snapshot in after.snapshots {
     every page in 0..before.live.size {
       after.location_of(snapshot.id, page) == before.location_of(snapshot.id, page)
     }
+  }
+}
+
+pub spec fn keeps_page_counts(before: Catalog, after: Catalog) -> Bool {
+  every was in before.snapshots {
+    every now in after.snapshots { now.id != was.id or now.page_count == was.page_count }
   }
 }
 

@@ -197,3 +197,17 @@ pub proof fn appending_is_safe(
   prove holds_live_pages(before, after)
   prove holds_new_space(after)
 }
+
+pub proof fn changing_snapshots_is_safe(before: CommitRecord, after: CommitRecord) {
+  require identical(after.side, before.side), identical(after.live, before.live)
+  require after.catalog.live == before.catalog.live
+  require catalog.pages_stay_put(before.catalog, after.catalog),
+    catalog.keeps_page_counts(before.catalog, after.catalog)
+  claim keeps_snapshot_pages(before, after) and holds_live_pages(before, after)
+
+  prove every was in before.catalog.snapshots {
+    every page in 0..was.page_count { before.catalog.location_of(was.id, page) is not none }
+  } by {
+    catalog.page_is_found(before.catalog, was, page)
+  }
+}

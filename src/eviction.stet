@@ -87,9 +87,7 @@ fn next_victim(kept: [Snapshot], versions: [Readers]) -> Int {
     snapshots.space_without(versions, kept, at)
   }
 
-  prove every j in 0..kept.size {
-    every i in 0..j { kept[i].id < kept[j].id }
-  }
+  proof snapshots.ids_rise(kept)
 
   var victim: Int? = none
   for at, snapshot in kept {

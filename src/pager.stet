@@ -120,6 +120,7 @@ pub fn Pager.change_snapshots<T: Owned, E>(edit self, change: fn(edit Catalog) -
 
   var record = copy @record
   answer = change(edit record.catalog)
+  proof commit_record.changing_snapshots_is_safe(@record, record)
   @commit(record)
   answer
 }

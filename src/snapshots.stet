@@ -106,3 +106,11 @@ pub proof fn space_without(versions: [Readers], snapshots: [Snapshot], at: Int) 
   claim space(versions, snapshots) - space(versions, snapshots.without(at))
     == versions.count(readers => is_read_only_by(readers, snapshots, at))
 }
+
+// Snapshots that are in order have different ids, even if they aren't neighbors.
+pub proof fn ids_rise(snapshots: [Snapshot]) {
+  require in_order(snapshots)
+  claim every j in 0..snapshots.size {
+    every i in 0..j { snapshots[i].id < snapshots[j].id }
+  }
+}
