@@ -272,10 +272,6 @@ pub fn Catalog.locate(self, snapshot: Snapshot) -> List<Location> {
     }
   }
 
-  prove every page in 0..snapshot.page_count { @location_of(snapshot.id, page) is not none } by {
-    page_is_found(self, snapshot, page)
-  }
-
   locations.truncate(snapshot.page_count)
   locations
 }

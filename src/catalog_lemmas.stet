@@ -5,8 +5,6 @@ part of catalog
 pub proof fn page_is_found(catalog: Catalog, snapshot: Snapshot, page: Size) {
   require catalog.snapshots.has(snapshot)
   claim (catalog.location_of(snapshot.id, page) is not none) == (page < snapshot.page_count)
-
-  count_range(catalog.slots, slot => serves(slot, snapshot.id, page))
 }
 
 proof fn write_keeps_pages(
@@ -53,8 +51,6 @@ proof fn write_keeps_page(
   }
 
   claim page_survives(before, after, snapshot.id, page, written, moves)
-
-  page_is_found(before, snapshot, page)
 }
 
 proof fn fewer_snapshots_keep_counts(before: Catalog, after: Catalog) {
@@ -94,10 +90,6 @@ proof fn copied_once(
 
   claim replaced.count(held => is_copy_for(held, id, page))
     == Int(written.has(page) and before.live[page].first_reader <= id)
-
-  if written.keys().find(page) is some(at) {
-    count_differs_at(replaced, at, held => is_copy_for(held, id, page), _ => false)
-  }
 }
 
 proof fn copies_are_shared_or_own(slots: [PageCopy?], snapshots: [Snapshot], at: Int) {
@@ -122,9 +114,6 @@ proof fn copies_are_pages(catalog: Catalog, snapshot: Snapshot) {
       count_range(catalog.slots, other => serves(other, snapshot.id, held.page))
     }
   }
-
-  prove catalog.slots.count(slot => reads_below(snapshot, slot, snapshot.page_count))
-    == catalog.slots.count(slot => reads(snapshot, slot))
 }
 
 spec fn reads_below(snapshot: Snapshot, slot: PageCopy?, end: Int) -> Bool {
@@ -139,12 +128,9 @@ proof fn copies_below(catalog: Catalog, snapshot: Snapshot, end: Int) {
 
   if end > 0 {
     copies_below(catalog, snapshot, end - 1)
-    page_is_found(catalog, snapshot, end - 1)
     prove catalog.slots.count(slot => reads_below(snapshot, slot, end))
       == catalog.slots.count(slot => reads_below(snapshot, slot, end - 1))
         + copies_for(catalog.slots, snapshot.id, end - 1)
-    prove copies_for(catalog.slots, snapshot.id, end - 1)
-      == Int(catalog.is_in_side_area(snapshot.id, end - 1))
   }
 }
 

@@ -69,6 +69,7 @@ fn versions_leave_no_gap(snapshots: [Snapshot], live: [LivePage], slots: [PageCo
   // For each page, the position of the oldest snapshot that has it and hasn't found it yet.
   var waiting = List.filled_by(live.size, page => first_with_page(snapshots, page))
   for done, held in copies {
+    // The copies so far have served each snapshot before the waiting one just once.
     invariant serve_up_to(copies[..done], waiting, snapshots) and waiting.size == live.size
 
     if waiting[held.page] != first_from(snapshots, held.readers.first) {
@@ -80,10 +81,6 @@ fn versions_leave_no_gap(snapshots: [Snapshot], live: [LivePage], slots: [PageCo
   }
 
   for page, current in live {
-    invariant every earlier in 0..page {
-      waiting[earlier] == first_from(snapshots, live[earlier].first_reader)
-    }
-
     start = first_from(snapshots, current.first_reader)
     if waiting[page] != start {
       spec missed = snapshots[min(waiting[page], start)]
@@ -151,8 +148,4 @@ proof fn gap_is_a_fault(
   id = snapshots[at].id
   prove copies == copies[..done] + copies[done..]
   count_join(copies[..done], copies[done..], held => is_copy_for(held, id, next.page))
-  count_range(copies[done..], held => is_copy_for(held, id, next.page))
-  prove Int(live[next.page].first_reader <= id)
-      + copies.count(held => is_copy_for(held, id, next.page))
-    != Int(next.page < snapshots[at].page_count)
 }

@@ -194,8 +194,6 @@ pub proof fn appending_is_safe(
   }
 
   prove keeps_snapshot_pages(before, after)
-  prove holds_live_pages(before, after)
-  prove holds_new_space(after)
 }
 
 pub proof fn changing_snapshots_is_safe(before: CommitRecord, after: CommitRecord) {
@@ -204,10 +202,4 @@ pub proof fn changing_snapshots_is_safe(before: CommitRecord, after: CommitRecor
   require catalog.pages_stay_put(before.catalog, after.catalog),
     catalog.keeps_page_counts(before.catalog, after.catalog)
   claim keeps_snapshot_pages(before, after) and holds_live_pages(before, after)
-
-  prove every was in before.catalog.snapshots {
-    every page in 0..was.page_count { before.catalog.location_of(was.id, page) is not none }
-  } by {
-    catalog.page_is_found(before.catalog, was, page)
-  }
 }

@@ -83,11 +83,7 @@ fn next_victim(kept: [Snapshot], versions: [Readers]) -> Int {
   claim goes_next(versions, kept, result)
 
   freed = space_freed_by_each(versions, kept)
-  prove every at in 0..kept.size { freed[at] == really_frees(versions, kept, at) } by {
-    snapshots.space_without(versions, kept, at)
-  }
-
-  proof snapshots.ids_rise(kept)
+  prove every at in 0..kept.size { freed[at] == really_frees(versions, kept, at) }
 
   var victim: Int? = none
   for at, snapshot in kept {

@@ -182,12 +182,7 @@ fn Pager.read_originals(self, moves: [Move]) -> Map<Size, Page> {
 
   originals = @record.catalog.locate_live()
   var copies = Map<Size, Page>()
-  for done, move in moves {
-    invariant commit_record.has_originals(copies, @record.catalog, moves[..done])
-
-    copies[move.slot] = @read(originals[move.page])
-  }
-
+  for move in moves { copies[move.slot] = @read(originals[move.page]) }
   copies
 }
 

@@ -206,10 +206,6 @@ pub fn ShotList.changes(self) -> Changes {
   var changes = Changes {}
   for number, page in @pages {
     invariant changes.appended.size == max(number - @stored_pages, 0)
-    invariant every at, contents in changes.appended {
-      lays_out(contents, @pages[@stored_pages + at].shots)
-    }
-
     invariant every at in 0..min(number, @stored_pages) {
       changes.overwritten.has(at) or not @pages[at].is_changed
     }

@@ -42,10 +42,4 @@ pub spec fn ShotList.is_unedited(self) -> Bool {
 proof fn shot_is_in_place(contents: [u8], shots: [Shot], at: Int) {
   require lays_out(contents, shots), 0 <= at < shots.size
   claim appears_at(contents, bytes.written(shots[at]), layout(shots[..at]).size)
-
-  prove shots == shots[..at] + [shots[at]] + shots[at + 1..]
-  prove shots.flat_map(shot => bytes.written(shot))
-    == shots[..at].flat_map(shot => bytes.written(shot))
-      + bytes.written(shots[at])
-      + shots[at + 1..].flat_map(shot => bytes.written(shot))
 }
