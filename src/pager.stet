@@ -8,7 +8,7 @@
 // Only then are the other two files touched, so giving up snapshots, copying and overwriting happen
 // together or not at all. Reads prefer the record's pages, so after a kill they need no repair.
 import io
-import ./catalog { Catalog, Location }
+import ./catalog { Catalog, Location, Refusal }
 import ./commit_record { CommitRecord, Page, Pending, checksum, page_size }
 import ./side_area { Move }
 import ./snapshots { Snapshot }
@@ -33,6 +33,17 @@ pub data Changes { overwritten: Map<Size, Page> = Map(), appended: List<Page> = 
 
 // `capacity` is how many pages the side area may hold.
 pub fn create(folder: Path, capacity: Size) {
+  // It never replaces a store's catalog, or writes a page.
+  claim before save(_, _) { last io.exists returned false }
+  claim never uses files except [
+    files.read,
+    io.make_folders,
+    io.lock,
+    io.open_to_write,
+    io.File.sync,
+    save,
+  ]
+
   io.make_folders(folder)
   _lock = io.lock("{folder}/")
   if io.exists("{folder}/catalog") { fail StoreError.exists }
@@ -57,6 +68,8 @@ pub fn open_to_read(folder: Path) -> Pager {
 }
 
 pub fn open_to_write(folder: Path) -> Pager {
+  claim never uses files except [files.read, io.lock, io.sync, io.open_to_write]
+
   if not io.exists("{folder}/catalog") { fail StoreError.missing }
   lock = io.lock("{folder}/")
 
@@ -128,7 +141,7 @@ pub fn Pager.change_snapshots<T: Owned, E>(edit self, change: fn(edit Catalog) -
 // Commits the changes, and returns the snapshots that were given up for them. Follow it with
 // `checkpoint`.
 pub fn Pager.write(edit self, take changes: Changes) -> List<Snapshot> {
-  // The edit is in one commit, which has precisely its pages. If it fails, no snapshot is lost.
+  // The edit is in one commit, which has precisely its pages. One that's refused commits nothing.
   claim if succeeds {
     commit_record.has_edit(
       old @record.catalog,
@@ -139,6 +152,7 @@ pub fn Pager.write(edit self, take changes: Changes) -> List<Snapshot> {
   }
 
   claim if fails { identical(@record.catalog, old @record.catalog) }
+  claim if fails Refusal { Pager.commit never called }
   claim Pager.commit.calls.size <= 1
   claim if succeeds {
     Pager.commit returned _
