@@ -19,6 +19,7 @@
 5. No review is given up for nothing, or to keep an unprotected one of a lower priority.
 6. The side area never grows past its limit.
 7. A damaged file is reported, and never shown as if it were the shot list.
+8. An edit changes only the shots that it names.
 
 ## Other rules
 - A shot has to fit in one page, which allows about 4,000 bytes for all its fields.
@@ -35,4 +36,6 @@
 - A listing shows a line break or another control character in a field as �. Times are in UTC.
 - If an edit is committed but can't be put in place, the command warns and exits with 0. Reads show
   the edit, and the next edit finishes it.
-- A damaged live page stops every edit, and every listing that needs it. There's no repair command.
+- A damaged catalog stops every command. A damaged live page stops every edit, and every listing
+  that needs it. A damaged copy stops only the listings of the snapshots that read it. There's no
+  repair command.

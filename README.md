@@ -51,22 +51,57 @@ Listing or editing shots reads the whole list into memory, and an edit writes on
 change. With a million shots, an edit took 0.2 s, and an import of them all 1.5 s and 660 MB.
 
 ## What's proved, and what isn't
-**Proved,** of the catalog, which decides where every page goes (src/catalog.stet):
-- A new snapshot has the live pages as they stand. While it's retained, each of those stays where it
-  is, or is ordered to be copied to a slot that nothing else uses before it's overwritten.
+**Proved of the catalog,** which decides where every page goes (src/catalog.stet):
+- A new snapshot has the live pages as they stand. While it's retained, it finds each of them in
+  exactly one place, and finds no other page. Each stays where it is, or is ordered to be copied to
+  a slot that nothing else uses before it's overwritten.
 - A protected snapshot is never given up or dropped. A write is refused exactly when the protected
   snapshots' copies wouldn't fit, and then nothing changes.
-- A snapshot is only given up if it wouldn't fit even without every unprotected one of a lower
-  priority.
+- The snapshots that go are those that the rule above names (src/eviction_rules.stet). One is only
+  given up if it wouldn't fit even without every unprotected one of a lower priority. If losing one
+  of the lowest priority would make room, no second one is lost.
 - A drop frees precisely the copies that no other snapshot reads, and their number is the cost that
-  the catalog gave for it.
+  the catalog gave for it. A snapshot's `copies` are its pages in the side area, and its `shared`
+  ones are those that another reads too. The counts of slots in use, and of those that protected
+  snapshots read, are right too.
 - The side area never has more slots than its limit, or a copy that no snapshot reads.
 
-**Checked on every read:** the catalog's checksum, and each page against the checksum that the
-catalog has for it.
+These stop at the catalog's numbers. Printing them in the right columns is only tested.
+
+**Proved of every commit** (src/pager.stet, src/commit_rules.stet):
+- It keeps each protected snapshot. Each page of a retained snapshot is either left alone, or is in
+  the commit record with the checksum that it had.
+- An edit is one commit, which holds its pages and no other live ones. A refused edit commits
+  nothing, and a change to the snapshots leaves the live pages alone.
+- Only the record's pages are written to `live` and `side`, each in its place, and the record keeps
+  them until they've all been written and synced. Meanwhile reads take them from the record. No
+  command has another way to write to those files.
+- A record that was saved decodes as the same record.
+
+These stop at the calls that the program makes to the disk. What a kill or a power cut leaves of
+those is only tested. A copy is known by its 32-bit checksum, and not compared byte for byte.
+
+**Proved of the shot list** (src/shot_list.stet):
+- Setting or removing a shot changes no other, and no name is there twice. The list that's given to
+  be printed has every shot once, in order of name.
+- Every page whose shots have changed is handed over to be written, and decodes as those shots. An
+  edit that leaves a shot as it was changes no page.
+
+How an edit's fields are merged into its shot, and which page a shot goes on, are only tested.
+
+**Checked as it runs:**
+- On every read, the catalog's checksum, that its snapshots find their pages, and each page against
+  the checksum that the catalog has for it. A listing or an edit also checks that no shot is stored
+  twice.
+- On every edit, that each page's shots fit in it. If not, the program would stop before it commits.
+
+The proofs are about calls that return, so they don't rule out such a stop, or running out of
+memory.
 
 **Only tested:**
-- That the files do as the catalog says, and that changes are whole and lasting. The tests simulate
-  kills, power cuts, failing disks and commands that race, and also kill the real program.
-- The choice among snapshots of equal priority.
-- Laying out shots in pages, reading CSV, the command line and the printed tables.
+- That changes are whole and lasting, and that commands take turns. The tests simulate kills, power
+  cuts, failing disks and commands that race, and also kill the real program.
+- That each command joins the proved parts up rightly, such as `list --at` reading the snapshot that
+  was named. Generated histories of commands are compared with a plain model.
+- That damage to each file is reported, and that a catalog from the first release still reads.
+- Reading CSV, the command line and the printed tables.
