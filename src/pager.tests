@@ -71,3 +71,18 @@ test "a store isn't created over another, even one that has lost its catalog" {
   io.remove("store/catalog")
   expect create("store", 1) fails StoreError.exists
 }
+
+test "a write stays in the store that was opened, even if another takes its name" {
+  create("backup", 1)
+  var pager = start()
+  io.rename("store", "aside")
+  io.rename("backup", "store")
+  _ = pager.write(overwriting(1, 7))
+  pager.checkpoint()
+  _ = take pager
+  expect open_to_read("store").record.catalog == Catalog.new(1)
+
+  io.rename("store", "backup")
+  io.rename("aside", "store")
+  expect read_back() == ([1, 7], [1, 2])
+}
