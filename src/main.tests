@@ -1,4 +1,5 @@
 // These tests run the real main on a simulated machine.
+import sim
 import tasks
 import server/scenarios {
   CommandResult, check_all_or_nothing, check_concurrent, power_loss, set_disk_fault, run_command,
@@ -363,6 +364,52 @@ test "no edit is lost when several coordinators write at once" with scenarios {
     _ = ok("init")
     _ = simulate(only: [], () => tasks.map_index(3, number => ok("set s{number}")))
     expect ok("list").lines().size == 4
+  })
+}
+
+// Returns all that a store shows.
+fn views_of(store: Str) -> List<CommandResult> {
+  every_read.map(read => run_command("--store {store} {read}"))
+}
+
+// Runs a command on a copy of a store, and returns its result and what the copy then shows.
+fn rehearse(store: Str, command: Str) -> (CommandResult, List<CommandResult>) {
+  for name in ["live", "side", "catalog"] {
+    contents = scenarios.read_file_bytes("{store}/{name}") else panic("the store has it")
+    write_file("rehearsal/{name}", contents)
+  }
+
+  (run_command("--store rehearsal {command}"), views_of("rehearsal"))
+}
+
+fn swap_stores() {
+  io.rename("shots.store", "aside")
+  io.rename("other", "shots.store")
+  io.rename("aside", "other")
+}
+
+test "whenever two stores swap names, a command acts on one and leaves the other alone"
+    with scenarios {
+  command = each("import change.csv", "drop r1", "list --at r2")
+  operation = each(1..=60)
+  with_tool(() => {
+    init_full_store()
+    for step in ["init", "set z", "snapshot r2", "set z --frames 1", "snapshot r1"] {
+      _ = ok("--store other {step}")
+    }
+
+    (first_result, first_after) = rehearse("shots.store", command)
+    (second_result, second_after) = rehearse("other", command)
+    allowed = [
+      (first_result, first_after, views_of("other")),
+      (second_result, views_of("shots.store"), second_after),
+    ]
+
+    (outcome, swapped) =
+      sim.pause_at_file_operation(operation, 1m, () => run_command(command), _ => swap_stores())
+    if operation == 60 { expect swapped is none }  // So no operation was left out.
+    if swapped is not none { swap_stores() }
+    expect allowed.has((outcome, views_of("shots.store"), views_of("other")))
   })
 }
 
