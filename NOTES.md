@@ -36,6 +36,8 @@
 - A listing shows a line break or another control character in a field as �. Times are in UTC.
 - If an edit is committed but can't be put in place, the command warns and exits with 0. Reads show
   the edit, and the next edit finishes it.
+- A command keeps to the store that it opened, even if that folder is renamed or replaced meanwhile.
+  The folder may be reached through a link, but its three files can't be symbolic links.
 - A damaged catalog stops every command. A damaged live page stops every edit, and every listing
   that needs it. A damaged copy stops only the listings of the snapshots that read it. There's no
   repair command.

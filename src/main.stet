@@ -13,7 +13,7 @@ import ./spreadsheet { BadSheet }
 // No command writes to the store in another way, so the claims of these functions cover them all.
 claim never uses files except [
   files.read,
-  io.lock,
+  io.Folder.lock,
   pager.create,
   pager.open_to_write,
   pager.Pager.commit,

@@ -20,9 +20,10 @@ pub type StoreError =
   | damaged_page(Location)
   | commit_failed(io.Error)  // The new record may have replaced the old one all the same.
 
-// An open store. It holds the folder's lock until it's dropped.
+// An open store. It holds the folder's lock until it's dropped. It keeps the open folder and not
+// its path, which may come to name another store.
 pub type Pager {
-  folder: Path,
+  folder: io.Folder,
   lock: io.Lock,
   live: io.File,
   side: io.File,
@@ -32,25 +33,25 @@ pub type Pager {
 pub data Changes { overwritten: Map<Size, Page> = Map(), appended: List<Page> = [] }
 
 // `capacity` is how many pages the side area may hold.
-pub fn create(folder: Path, capacity: Size) {
+pub fn create(path: Path, capacity: Size) {
   // It never replaces a store's catalog, or writes a page.
-  claim before save(_, _) { last io.exists returned false }
+  claim before save(_, _) { last io.Folder.exists(path: "catalog") returned false }
   claim never uses files except [
     files.read,
-    io.make_folders,
-    io.lock,
-    io.open_to_write,
+    io.Folder.open_or_create,
+    io.Folder.lock,
+    io.Folder.open_to_write,
     io.File.sync,
     save,
   ]
 
-  io.make_folders(folder)
-  _lock = io.lock("{folder}/")
-  if io.exists("{folder}/catalog") { fail StoreError.exists }
+  folder = io.Folder.open_or_create(path)
+  _lock = folder.lock()
+  if folder.exists("catalog") { fail StoreError.exists }
 
   // Empty files are left from an earlier try. Any others are somebody's data.
   for name in ["live", "side"] {
-    file = io.open_to_write("{folder}/{name}")
+    file = folder.open_to_write(name)
     if file.size() > 0 { fail StoreError.exists }
     file.sync()
   }
@@ -59,44 +60,60 @@ pub fn create(folder: Path, capacity: Size) {
 }
 
 // Other readers may have the store open too.
-pub fn open_to_read(folder: Path) -> Pager {
-  if not io.exists("{folder}/catalog") { fail StoreError.missing }
-  lock = io.lock("{folder}/", shared: true)
-  live = io.open("{folder}/live")
-  side = io.open("{folder}/side")
-  Pager { folder, lock, live, side, record: load(folder) }
+pub fn open_to_read(path: Path) -> Pager {
+  if not io.exists("{path}/catalog") { fail StoreError.missing }
+  folder = io.Folder.open_to_read(path)
+  lock = folder.lock(shared: true)
+  live = folder.open("live")
+  side = folder.open("side")
+  record = load(folder)
+  Pager { folder, lock, live, side, record }
 }
 
-pub fn open_to_write(folder: Path) -> Pager {
-  claim never uses files except [files.read, io.lock, io.sync, io.open_to_write]
+pub fn open_to_write(path: Path) -> Pager {
+  claim never uses files except [
+    files.read,
+    io.Folder.open_to_edit,
+    io.Folder.lock,
+    io.Folder.sync,
+    io.Folder.open_to_write,
+  ]
 
-  if not io.exists("{folder}/catalog") { fail StoreError.missing }
-  lock = io.lock("{folder}/")
+  if not io.exists("{path}/catalog") { fail StoreError.missing }
+  folder = io.Folder.open_to_edit(path)
+  lock = folder.lock()
 
   // The last writer may have been killed before its record was durable. If pages were written on
   // the strength of it, a power cut could bring back an older record that they don't match.
-  io.sync(folder)
+  folder.sync()
 
-  live = io.open_to_write("{folder}/live", create: false)
-  side = io.open_to_write("{folder}/side", create: false)
-  Pager { folder, lock, live, side, record: load(folder) }
+  live = folder.open_to_write("live", create: false)
+  side = folder.open_to_write("side", create: false)
+  record = load(folder)
+  Pager { folder, lock, live, side, record }
 }
 
-fn load(folder: Path) -> CommitRecord {
-  commit_record.decode(io.read("{folder}/catalog")) else fail StoreError.damaged_catalog
+fn load(folder: io.Folder) -> CommitRecord {
+  commit_record.decode(folder.read("catalog")) else fail StoreError.damaged_catalog
 }
 
-fn save(folder: Path, record: CommitRecord) {
-  claim before io.save(_, contents, durable) { durable and contents == record.encode() }
-  claim if succeeds { io.save returned _ }
+fn save(folder: io.Folder, record: CommitRecord) {
+  claim before io.Folder.save(_, name, contents, _, durable) {
+    name == "catalog" and durable and contents == record.encode()
+  }
 
-  io.save("{folder}/catalog", record.encode())
+  claim if succeeds { io.Folder.save returned _ }
+
+  folder.save("catalog", record.encode())
 }
 
 fn Pager.commit(edit self, take record: CommitRecord) {
   proved require commit_record.is_safe_commit(@record, record)
   claim identical(@record, if succeeds { old record } else { old @record })
-  claim before save(folder, saved) { folder == old @folder and identical(saved, old record) }
+  claim before save(folder, saved) {
+    folder.name == old @folder.name and identical(saved, old record)
+  }
+
   claim if succeeds { save returned _ }
   claim never uses files except [save]
 
@@ -212,7 +229,7 @@ pub fn Pager.checkpoint(edit self) {
   }
 
   claim before save(folder, settled) {
-    folder == old @folder
+    folder.name == old @folder.name
       and identical(settled.catalog, old @record.catalog)
       and has_written(old @side.name, old @record.side)
       and has_written(old @live.name, old @record.live)
