@@ -341,6 +341,22 @@ test "a damaged copy stops only the snapshots that read it" with scenarios {
   })
 }
 
+test "a catalog from another day neither hides newer shots nor lets an edit erase them"
+    with scenarios {
+  with_tool(() => {
+    init_three_pages(1)
+    backup = scenarios.read_file_bytes("shots.store/catalog") else panic("the store has it")
+    _ = ok("set d --note {"x".repeat(2000)}")
+    write_file("shots.store/catalog", backup)
+    before = store_files()
+    for command in ["list", "set a --frames 1", "snapshot r1"] {
+      expect run_command(command).exit_code == 3
+    }
+
+    expect store_files() == before
+  })
+}
+
 table Rival      | arguments: Str {
   edit_shot      | "set c --frames 5"
   read_live      | "list"
