@@ -296,8 +296,10 @@ fn damage_file(name: Str, damage: Damage) {
   write_file("shots.store/{name}", contents)
 }
 
+const file_names: List<Text> = ["live", "side", "catalog"]
+
 fn store_files() -> List<List<u8>?> {
-  ["live", "side", "catalog"].map(name => scenarios.read_file_bytes("shots.store/{name}"))
+  file_names.map(name => scenarios.read_file_bytes("shots.store/{name}"))
 }
 
 test "a damaged catalog stops every command, and is left as it is" with scenarios {
@@ -390,7 +392,7 @@ fn views_of(store: Str) -> List<CommandResult> {
 
 // Runs a command on a copy of a store, and returns its result and what the copy then shows.
 fn rehearse(store: Str, command: Str) -> (CommandResult, List<CommandResult>) {
-  for name in ["live", "side", "catalog"] {
+  for name in file_names {
     contents = scenarios.read_file_bytes("{store}/{name}") else panic("the store has it")
     write_file("rehearsal/{name}", contents)
   }
@@ -525,6 +527,49 @@ test "through any history, the list and each review read as they should" (
       for name, review in studio.reviews { expect ok("list --at {name}") == review.listing }
       side = scenarios.read_file_bytes("shots.store/side") else panic("the store has it")
       expect side.size <= side_pages * 4096
+    }
+  })
+}
+
+// Checks that the store either lists and keeps these shots, or reports damage and is left alone.
+fn expect_right_or_refused(listing: Str) {
+  listed = run_command("list")
+  if listed.exit_code == 3 {
+    before = store_files()
+    expect run_command("set z").exit_code == 3 and store_files() == before
+    return
+  }
+
+  expect listed == CommandResult { stdout: listing }
+  _ = ok("set z")
+  _ = ok("remove z")
+  expect ok("list") == listing
+}
+
+fn restore(name: Str, contents: List<u8>?) {
+  write_file("shots.store/{name}", contents else panic("the store had it"))
+}
+
+test "if one file is restored from any earlier day, no shot goes missing without a word" (
+  actions: Actions,
+) with scenarios {
+  with_tool(() => {
+    _ = ok("init")
+    var studio = Studio {}, backups = List<List<List<u8>?>>()
+    for step, action in actions {
+      backups.push_unique(store_files())
+      studio.act(action, step)
+    }
+
+    (today, listing) = (store_files(), ok("list"))
+    for backup in backups {
+      for stale in file_names {
+        for at, name in file_names {
+          restore(name, if name == stale { backup[at] } else { today[at] })
+        }
+
+        expect_right_or_refused(listing)
+      }
     }
   })
 }
