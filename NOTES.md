@@ -41,3 +41,5 @@
 - A damaged catalog stops every command. A damaged live page stops every edit, and every listing
   that needs it. A damaged copy stops only the listings of the snapshots that read it. There's no
   repair command.
+- A live file that's longer than the catalog says, as when only the catalog was restored, stops every
+  change and the listing of today's shots. Snapshots can still be read.

@@ -20,7 +20,7 @@ pub fn list_shots(folder: Path, names: [Name], snapshot: Name?) -> Text {
   catalog = store.record.catalog
   locations = match snapshot {
     some(name) => catalog.locate(catalog.snapshots[catalog.find(name)])
-    none => catalog.locate_live()
+    none => store.locate_live()
   }
 
   shots = load_shots(store, locations)
@@ -34,7 +34,7 @@ pub fn edit_shots<E>(folder: Path, change: fn(edit ShotList) fails E) -> Text {
   claim if succeeds { Pager.write returned _ }
 
   var store = pager.open_to_write(folder)
-  var shots = load_shots(store, store.record.catalog.locate_live())
+  var shots = load_shots(store, store.locate_live())
   change(edit shots)
   given_up = store.write(shots.changes())
 

@@ -41,6 +41,11 @@ pub fn of_store(error: StoreError) -> Failure {
       message: "the change may not be saved: {cause}",
     }
     :damaged_catalog => damaged("the catalog")
+    :unknown_live_pages => Failure {
+      exit_code: file_trouble,
+      message: "the live file is longer than the catalog says. "
+        + "If one came from a backup, restore all three files from it",
+    }
     :damaged_page(location) => match location.place {
       :live(page) => damaged("page {page} of the live file")
       :side(slot) => damaged("slot {slot} of the side file")

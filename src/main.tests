@@ -347,15 +347,21 @@ test "a catalog from another day neither hides newer shots nor lets an edit eras
     with scenarios {
   with_tool(() => {
     init_three_pages(1)
+    _ = ok("snapshot signed --protect")
+    reviewed = ok("list")
     backup = scenarios.read_file_bytes("shots.store/catalog") else panic("the store has it")
     _ = ok("set d --note {"x".repeat(2000)}")
     write_file("shots.store/catalog", backup)
     before = store_files()
     for command in ["list", "set a --frames 1", "snapshot r1"] {
-      expect run_command(command).exit_code == 3
+      expect run_command(command) == failure(
+        3,
+        "the live file is longer than the catalog says. "
+          + "If one came from a backup, restore all three files from it",
+      )
     }
 
-    expect store_files() == before
+    expect store_files() == before and ok("list --at signed") == reviewed
   })
 }
 

@@ -17,6 +17,7 @@ pub type StoreError =
   | missing
   | exists
   | damaged_catalog
+  | unknown_live_pages
   | damaged_page(Location)
   | commit_failed(io.Error)  // The new record may have replaced the old one all the same.
 
@@ -90,11 +91,18 @@ pub fn open_to_write(path: Path) -> Pager {
   live = folder.open_to_write("live", create: false)
   side = folder.open_to_write("side", create: false)
   record = load(folder)
+  check_live_size(live, record.catalog)
   Pager { folder, lock, live, side, record }
 }
 
 fn load(folder: io.Folder) -> CommitRecord {
   commit_record.decode(folder.read("catalog")) else fail StoreError.damaged_catalog
+}
+
+// A page is committed before it's written, so only a catalog from an earlier day knows too few. No
+// checksum covers the rest, and a checkpoint would cut them off.
+fn check_live_size(live: io.File, catalog: Catalog) {
+  if live.size() > catalog.live.size * page_size { fail StoreError.unknown_live_pages }
 }
 
 fn save(folder: io.Folder, record: CommitRecord) {
@@ -119,6 +127,12 @@ fn Pager.commit(edit self, take record: CommitRecord) {
 
   save(@folder, record) catch e { fail StoreError.commit_failed(e) }
   @record = record
+}
+
+// Returns where each live page is. It fails if the file has others too.
+pub fn Pager.locate_live(self) -> List<Location> {
+  check_live_size(@live, @record.catalog)
+  @record.catalog.locate_live()
 }
 
 pub fn Pager.read(self, location: Location) -> Page {
