@@ -4,6 +4,12 @@ test "commas or semicolons separate the cells" {
   expect read_edits(text) == [Edit { name: "a", fields: Fields { frames: 48, note: "flou, net" } }]
 }
 
+test "a note of several lines with commas doesn't hide the semicolons" {
+  note = "image 12, flou\nimage 30, trop sombre\nimage 41, raccord"
+  expect read_edits("shot;note\r\nSH010;\"{note}\"\r\n")
+    == [Edit { name: "SH010", fields: Fields { note } }]
+}
+
 test "an empty cell clears its field, and an empty row is skipped" {
   expect read_edits("shot;status;frames\n;;\n\n a ;;\n")
     == [Edit { name: "a", fields: Fields { status: "", frames: 0 } }]
