@@ -30,3 +30,38 @@ test "a mistake is reported with its line" {
 test "no text makes it panic" (rows: Text) {
   _ = read_edits("shot,frames\n{rows}") catch BadSheet(_) { return }
 }
+
+// What people type in a cell is drawn from the pieces that mean something in a CSV file.
+table Piece | typed: Str {
+  word      | "été"
+  comma     | ", "
+  semicolon | " ; "
+  tab       | "\t"
+  bar       | "|"
+  quote     | "\""
+  new_line  | "\n"
+}
+
+type LineCount = Size where it <= 6
+
+// A cell's lines are alike, as in a list of retakes, so they can look like rows of their own.
+data Cell { line: List<Piece>, line_count: LineCount }
+
+fn typed(cell: Cell) -> Text {
+  line = cell.line.map(piece => copy piece.typed).join("")
+  List.filled(cell.line_count, line).join("\n")
+}
+
+test "what a spreadsheet exports is read back, whatever its cells hold" (rows: List<(Cell, Cell)>) {
+  separator: csv.Separator = each(',', ';', '\t', '|')
+  var writer = csv.Writer.for_programs(separator), edits = List<Edit>()
+  writer.write_row(["status", "shot", "note"])
+  for number, row in rows {
+    (status, name, note) = (typed(row.0), "SH{number}", typed(row.1))
+    writer.write_row([status, name, note])
+    edits.push(Edit { name, fields: Fields { status, note } })
+  }
+
+  start = each("", "\u{feff}", "\u{feff}\r\n")
+  expect read_edits("{start}{writer.take_text()}") == edits
+}
