@@ -3,11 +3,11 @@ import csv
 import ./shot { Edit, Fields, Name }
 
 const columns: List<Text> = ["shot", "status", "artist", "frames", "note"]
+const separators: List<csv.Separator> = [',', ';', '\t', '|']
 
 pub data BadSheet { line: Int, problem: Text }
 
-// A column that's left out leaves that field alone, and an empty cell clears it. The separator is
-// guessed, since French spreadsheets use semicolons.
+// A column that's left out leaves that field alone, and an empty cell clears it.
 pub fn read_edits(text: Str) -> List<Edit> {
   read_rows(text) catch csv.ParseError(error) {
     fail BadSheet { line: error.line, problem: "{error.kind.message()}" }
@@ -15,7 +15,7 @@ pub fn read_edits(text: Str) -> List<Edit> {
 }
 
 fn read_rows(text: Str) -> List<Edit> {
-  var reader = csv.named_reader(text, csv.guess_separator(text))
+  var reader = csv.named_reader(text, separator_of(text))
   check_header(reader.names)
 
   var edits = List<Edit>(), seen = Set<Text>()
@@ -31,6 +31,13 @@ fn read_rows(text: Str) -> List<Edit> {
   }
 
   edits
+}
+
+// French spreadsheets use semicolons. No column's name holds a separator, so the header settles it,
+// whatever the cells hold. A header of one column leaves it to be guessed.
+fn separator_of(text: Str) -> csv.Separator {
+  (header, _) = text.trim_prefix("\u{feff}").trim_start().cut('\n')
+  separators.first_where(separator => header.has(separator)) else csv.guess_separator(text)
 }
 
 // A misspelled column is refused, since its edits would otherwise be lost without a word.
