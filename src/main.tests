@@ -318,6 +318,20 @@ test "a damaged catalog stops every command, and is left as it is" with scenario
   })
 }
 
+test "a store that has lost a file says which, and isn't taken for no store" with scenarios {
+  name = each(file_names)
+  with_tool(() => {
+    init_full_store()
+    scenarios.remove_file("shots.store/{name}")
+    before = store_files()
+    for command in ["list", "snapshots", "set a --frames 9", "drop r1"] {
+      expect run_command(command) == failure(3, "\"shots.store/{name}\": no such file or folder")
+    }
+
+    expect store_files() == before
+  })
+}
+
 test "a damaged live page is never shown, or copied for a snapshot" with scenarios {
   (damage, page) = each((Damage.flipped_bit, 2), (Damage.cut_short, 2), (Damage.emptied, 0))
   with_tool(() => {
