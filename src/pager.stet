@@ -60,9 +60,15 @@ pub fn create(path: Path, capacity: Size) {
   save(folder, CommitRecord { catalog: Catalog.new(capacity) })
 }
 
+// A store that has lost its catalog still counts, but the empty files of an unfinished one don't.
+fn has_store(path: Path) -> Bool {
+  io.exists("{path}/catalog")
+    or (io.stat("{path}/live") is some(live) and live.kind is :file and live.size > 0)
+}
+
 // Other readers may have the store open too.
 pub fn open_to_read(path: Path) -> Pager {
-  if not io.exists("{path}/catalog") { fail StoreError.missing }
+  if not has_store(path) { fail StoreError.missing }
   folder = io.Folder.open_to_read(path)
   lock = folder.lock(shared: true)
   live = folder.open("live")
@@ -80,7 +86,7 @@ pub fn open_to_write(path: Path) -> Pager {
     io.Folder.open_to_write,
   ]
 
-  if not io.exists("{path}/catalog") { fail StoreError.missing }
+  if not has_store(path) { fail StoreError.missing }
   folder = io.Folder.open_to_edit(path)
   lock = folder.lock()
 
