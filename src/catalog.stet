@@ -131,6 +131,9 @@ pub fn Catalog.set_protection(edit self, name: Str, is_protected: Bool) {
   claim succeeds == (old @snapshots).any(snapshot => snapshot.name == name)
   claim if succeeds { @snapshots[@find(name)].is_protected == is_protected }
   claim every at, was in old @snapshots { was.name == name or @snapshots[at] == was }
+  claim every at, was in old @snapshots {
+    @snapshots[at] == Snapshot { ..was, is_protected: @snapshots[at].is_protected }
+  }
 
   at = @find(name)
   proof snapshots.ids_rise(@snapshots)
@@ -186,6 +189,9 @@ pub fn Catalog.drop(edit self, name: Str) -> Int {
 
 // Raises the side area's limit.
 pub fn Catalog.grow(edit self, capacity: Size) {
+  claim fails == (capacity < old @capacity)
+  claim identical(self, if succeeds { Catalog { ..old self, capacity } } else { old self })
+
   if capacity < @capacity { fail Refusal.would_shrink(@capacity) }
   @capacity = capacity
 }

@@ -275,8 +275,11 @@ fn write_pages(file: io.File, pending: Pending) {
     any number, contents in pending.pages { at == number * page_size and data == contents }
   }
 
+  // The file is only cut to its old size, and never once a page has been written.
   claim before io.File.resize(_, size) {
-    size == pending.old_count * page_size and not pending.pages.is_empty()
+    size == pending.old_count * page_size
+      and not pending.pages.is_empty()
+      and io.File.write_at never called
   }
 
   claim if succeeds {
