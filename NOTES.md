@@ -1,6 +1,18 @@
 # Notes
 
 ## Open questions about the spec
+- **Should a new shot go on a new page when the side area is full?** Here it goes on the first page
+  with room, as does a shot that has outgrown its own, and that page may need a copy. So after
+  `init --side-pages 0`, `set a` and `snapshot r`, `set b` gives up r, or is refused if r is
+  protected. A new page would cost no copy, but would spread the list over more pages.
+- **Should reviews that share their copies be weighed together?** Here each is weighed alone, so two
+  with no edit between them each free nothing, and go last. Four reviews of one page each may then
+  go, where those two would have freed five.
+- **Are names that look alike the same name?** Here they aren't. An é that's one character and one
+  that's two make two shots, and so does a zero-width space. Merging them would have to settle what
+  becomes of stores that already have both.
+- **Is a way to repair or export a store needed?** Here there's none. One damaged live page stops
+  every edit until a backup is restored, and a note's line breaks can't be read out again.
 - **How do priority and freed space weigh against each other?** Here priority decides first, and
   freed space decides among equals. So several low-priority reviews may go to save one of a higher
   priority.
@@ -32,14 +44,15 @@
 - Freed slots and emptied pages are used again, but the files don't shrink.
 - An import never removes a shot. A column that's left out leaves that field alone, and an empty
   cell clears it. An unknown column or a shot that's listed twice refuses the whole file. Its cells
-  may be separated by commas, semicolons, tabs or bars.
+  may be separated by commas, semicolons, tabs or bars, whichever its header has.
 - A listing shows a line break or another control character in a field as �. Times are in UTC.
 - If an edit is committed but can't be put in place, the command warns and exits with 0. Reads show
   the edit, and the next edit finishes it.
 - A command keeps to the store that it opened, even if that folder is renamed or replaced meanwhile.
   The folder may be reached through a link, but its three files can't be symbolic links.
-- A damaged catalog stops every command. A damaged live page stops every edit, and every listing
-  that needs it. A damaged copy stops only the listings of the snapshots that read it. There's no
-  repair command.
-- A live file that's longer than the catalog says, as when only the catalog was restored, stops every
-  change and the listing of today's shots. Snapshots can still be read.
+- A damaged catalog or a missing file stops every command. A damaged live page stops every edit, and
+  every listing that needs it, but not the taking of a snapshot. A damaged copy stops only the
+  listings of the snapshots that read it.
+- A live file that's longer than the catalog says, as when only the catalog was restored, stops
+  every change and the listing of today's shots. Snapshots can still be read. An older catalog that
+  still fits the live file isn't noticed, and has the snapshots of its own day.

@@ -45,7 +45,7 @@ victim gets another chance, the last first, and stays if there's room for it aft
 A store has three files: `live`, `side` and `catalog`. An edit commits by replacing `catalog` with
 one that also holds the pages to be written. Only then are `side` and `live` changed, and those
 pages dropped from `catalog`. So a large edit briefly needs disk room beyond the side area, and a
-backup needs all three files from a moment when no command is running.
+backup needs all three files from a moment when no command is running. Restore them together too.
 
 Listing or editing shots reads the whole list into memory, and an edit writes only the pages that
 change. With a million shots, an edit took 0.2 s, and an import of them all 1.5 s and 660 MB.
@@ -66,7 +66,8 @@ change. With a million shots, an edit took 0.2 s, and an import of them all 1.5 
   snapshots read, are right too.
 - The side area never has more slots than its limit, or a copy that no snapshot reads.
 
-These stop at the catalog's numbers. Printing them in the right columns is only tested.
+These stop at the catalog's numbers. Printing them in the right columns is only tested. They also
+take an edit's pages as given: putting a shot on another page might have needed fewer copies.
 
 **Proved of every commit** (src/pager.stet, src/commit_rules.stet):
 - It keeps each protected snapshot. Each page of a retained snapshot is either left alone, or is in
@@ -74,8 +75,9 @@ These stop at the catalog's numbers. Printing them in the right columns is only 
 - An edit is one commit, which holds its pages and no other live ones. A refused edit commits
   nothing, and a change to the snapshots leaves the live pages alone.
 - Only the record's pages are written to `live` and `side`, each in its place, and the record keeps
-  them until they've all been written and synced. Meanwhile reads take them from the record. No
-  command has another way to write to those files.
+  them until they've all been written and synced. Meanwhile reads take them from the record.
+- Before that, a file may be cut to the size that the record says it had. No command has another way
+  to change those files.
 - A record that was saved decodes as the same record.
 
 These stop at the calls that the program makes to the disk. What a kill or a power cut leaves of
@@ -93,6 +95,7 @@ How an edit's fields are merged into its shot, and which page a shot goes on, ar
 - On every read, the catalog's checksum, that its snapshots find their pages, and each page against
   the checksum that the catalog has for it. A listing or an edit also checks that no shot is stored
   twice.
+- Before any change, or a listing of today's shots, that `live` is no longer than the catalog says.
 - On every edit, that each page's shots fit in it. If not, the program would stop before it commits.
 
 The proofs are about calls that return, so they don't rule out such a stop, or running out of
@@ -103,5 +106,7 @@ memory.
   cuts, failing disks and commands that race, and also kill the real program.
 - That each command joins the proved parts up rightly, such as `list --at` reading the snapshot that
   was named. Generated histories of commands are compared with a plain model.
-- That damage to each file is reported, and that a catalog from the first release still reads.
+- That a damaged or missing file is reported, that restoring one file alone loses no shot
+  unreported, and that a catalog from the first release still reads.
+- That a command keeps to one store, even if its folder is swapped for another meanwhile.
 - Reading CSV, the command line and the printed tables.
