@@ -1,24 +1,7 @@
 # Notes
 
 ## Open questions about the spec
-- **Should a new shot go on a new page when the side area is full?** Here it goes on the first page
-  with room, as does a shot that has outgrown its own, and that page may need a copy. So after
-  `init --side-pages 0`, `set a` and `snapshot r`, `set b` gives up r, or is refused if r is
-  protected. A new page would cost no copy, but would spread the list over more pages.
-- **Should reviews that share their copies be weighed together?** Here each is weighed alone, so two
-  with no edit between them each free nothing, and go last. Four reviews of one page each may then
-  go, where those two would have freed five.
-- **Are names that look alike the same name?** Here they aren't. An é that's one character and one
-  that's two make two shots, and so does a zero-width space. Merging them would have to settle what
-  becomes of stores that already have both.
-- **Is a way to repair or export a store needed?** Here there's none. One damaged live page stops
-  every edit until a backup is restored, and a note's line breaks can't be read out again.
-- **How do priority and freed space weigh against each other?** Here priority decides first, and
-  freed space decides among equals. So several low-priority reviews may go to save one of a higher
-  priority.
-- **What is in a shot?** The spec doesn't say. Here it's a name, a status, an artist, a length in
-  frames and a note. A status is free text, since each studio has its own stages.
-- **May a protected snapshot be dropped by hand?** Here it may not, until it's unprotected.
+None.
 
 ## Rules that must always hold
 1. A review that is still listed shows the shot list exactly as it stood, even after a kill.
@@ -32,13 +15,22 @@
 6. The side area never grows past its limit.
 7. A damaged file is reported, and never shown as if it were the shot list.
 8. An edit changes only the shots that it names.
+9. Taking a review twice, with the same priority and protection and no edit between, keeps and loses
+   the same other reviews as taking it once.
+10. An edit never gives up a review and keeps its twin.
 
 ## Other rules
+- Snapshots are twins if no edit changed anything between them, whichever release took them. An edit
+  that's refused, or leaves every shot as it was, doesn't part them. One that's undone later does.
+- When room has to be made, unprotected twins of the same priority are weighed as one snapshot.
+  `drop` and `snapshots` take each twin alone.
+- A shot has just its five fields, and a status is free text.
 - A shot has to fit in one page, which allows about 4,000 bytes for all its fields.
+- A new shot goes on the first page with room, as does one that has outgrown its own, even where
+  that costs a copy, a review or a refusal. More pages would make every later review dearer.
 - Names are compared and sorted byte for byte. They can't be blank, have a space at either end or
   hold a control character.
-- Costs are in whole pages. Adding a shot to a page that has room overwrites that page, so it can
-  cost a copy. An edit that changes nothing costs none.
+- Costs are in whole pages. An edit that changes nothing costs none.
 - A snapshot costs nothing when it's taken, so protecting one always succeeds and reserves no room.
 - A snapshot that was given up is named by `snapshots` until it's dropped or its name is used again.
 - Freed slots and emptied pages are used again, but the files don't shrink.
@@ -53,6 +45,7 @@
 - A damaged catalog or a missing file stops every command. A damaged live page stops every edit, and
   every listing that needs it, but not the taking of a snapshot. A damaged copy stops only the
   listings of the snapshots that read it.
+- A damaged store is mended by restoring a backup. There's no repair and no export.
 - A live file that's longer than the catalog says, as when only the catalog was restored, stops
   every change and the listing of today's shots. Snapshots can still be read. An older catalog that
   still fits the live file isn't noticed, and has the snapshots of its own day.
