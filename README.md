@@ -41,6 +41,15 @@ The lowest priority goes first. Among equals it's the one that really frees the 
 copies that the edit would have had to make for it, and then the oldest. Once the edit fits, each
 victim gets another chance, the last first, and stays if there's room for it after all.
 
+Snapshots are twins if no edit changed anything between them. Unprotected twins of the same priority
+are weighed as one snapshot, which frees what losing them all would and is as old as the oldest.
+They go together, and get their other chance together. A twin that's protected, or has another
+priority, is weighed apart. While it stays, its twins cost nothing, so they stay too.
+
+Reviews that are even one small edit apart are weighed apart. If they share most of their copies,
+each frees little alone, so they can outlive newer reviews however much room they hold. The remedy
+is to lower their `priority`, or to `drop` them.
+
 ## How it's stored
 A store has three files: `live`, `side` and `catalog`. An edit commits by replacing `catalog` with
 one that also holds the pages to be written. Only then are `side` and `live` changed, and those

@@ -149,6 +149,7 @@ type Step =
 
 // The model keeps every snapshot whole. No two writes put the same number in a page, so the side
 // area needs one slot for each page and number that some snapshot has and the live file doesn't.
+// For the same reason, two snapshots have the same pages only if nothing was written between them.
 data WholeSnapshot { name: Text, pages: List<u32>, priority: Int, is_protected: Bool }
 
 fn model_space(kept: [WholeSnapshot], live: [u32]) -> Int {
@@ -162,6 +163,12 @@ fn model_space(kept: [WholeSnapshot], live: [u32]) -> Int {
   old_pages.size
 }
 
+fn are_weighed_as_one(one: WholeSnapshot, other: WholeSnapshot) -> Bool {
+  one.pages == other.pages
+    and one.priority == other.priority
+    and not (one.is_protected or other.is_protected)
+}
+
 // The README's rule for which snapshots stay, worked out from their whole contents.
 fn model_survivors(all: [WholeSnapshot], live: [u32], capacity: Size) -> List<WholeSnapshot> {
   var kept = copy all, victims = List<WholeSnapshot>()
@@ -169,14 +176,19 @@ fn model_survivors(all: [WholeSnapshot], live: [u32], capacity: Size) -> List<Wh
     // In a tie, `min_by` takes the first, which is the oldest.
     victim = copy kept
         .filter(one => not one.is_protected)
-        .min_by(one => (one.priority, model_space(kept.filter(other => other != one), live)))
+        .min_by(
+          one => (
+            one.priority,
+            model_space(kept.filter(other => not are_weighed_as_one(one, other)), live),
+          )
+        )
       else panic("the protected snapshots fit")
-    kept.retain(one => one != victim)
+    kept.retain(one => not are_weighed_as_one(one, victim))
     victims.push(victim)
   }
 
   for victim in victims.reversed() {
-    spared = all.filter(one => one == victim or kept.has(one))
+    spared = all.filter(one => are_weighed_as_one(one, victim) or kept.has(one))
     if model_space(spared, live) <= capacity { kept = spared }
   }
 
@@ -200,6 +212,7 @@ fn check_write(edit rig: Rig, edit model: List<WholeSnapshot>, pages: [Size], co
   for victim in victims {
     rivals = model.filter(one => one.is_protected or one.priority >= victim.priority)
     expect not victim.is_protected and model_space(rivals + [victim], after) > capacity
+    expect not model.any(one => one.pages == victim.pages)
   }
 }
 

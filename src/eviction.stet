@@ -4,6 +4,7 @@ part eviction_rules
 import ./snapshots {
   Readers, Snapshot, in_order, protected_among, space, space_freed_by_each, space_needed,
 }
+import ./twins { eldest, go_together, whole_groups }
 
 // How many slots it would take to keep `victim` too, if all that ranks below it were given up.
 pub spec fn space_to_spare(versions: [Readers], kept: [Snapshot], victim: Snapshot) -> Int {
@@ -37,6 +38,33 @@ pub fn choose_survivors(
     }
   }
 
+  // Twins read the same versions, so the oldest of a group frees what the whole group would.
+  chosen = try choose_lone_survivors(twins.find_eldest(versions, snapshots), versions, capacity)
+  twins.find_whole_groups(versions, snapshots, chosen)
+}
+
+// Does the same, but weighs each snapshot alone.
+fn choose_lone_survivors(
+  snapshots: [Snapshot],
+  versions: [Readers],
+  capacity: Size,
+) -> List<Snapshot>? {
+  proved require in_order(snapshots)
+  claim (result is none) == (space(versions, protected_among(snapshots)) > capacity)
+  claim if result is some(kept) { kept == lone_survivors(versions, snapshots, capacity) }
+  claim if result is some(kept) { in_order(kept) and space(versions, kept) <= capacity }
+  claim if result is some(kept) {
+    every snapshot in kept { snapshots.has(snapshot) }
+  }
+
+  // A snapshot goes only if it's unprotected, and giving up every lower priority wouldn't save it.
+  claim if result is some(kept) {
+    every snapshot in snapshots {
+      kept.has(snapshot)
+        or (not snapshot.is_protected and space_to_spare(versions, kept, snapshot) > capacity)
+    }
+  }
+
   if space_needed(versions, protected_among(snapshots)) > capacity { return none }
 
   var kept = copy snapshots, victims = List<Snapshot>()
@@ -53,8 +81,8 @@ pub fn choose_survivors(
       every j in 0..i { can_follow(victims[j], victims[i]) }
     }
 
-    invariant planned_survivors(versions, snapshots, capacity)
-      == second_chances(versions, planned_survivors(versions, kept, capacity), victims, capacity)
+    invariant lone_survivors(versions, snapshots, capacity)
+      == second_chances(versions, lone_survivors(versions, kept, capacity), victims, capacity)
 
     at = next_victim(kept, versions)
     proof survivors_after(versions, kept, at, capacity)

@@ -30,6 +30,32 @@ test "snapshots that share all their copies go together" {
   expect survivors(kept, versions(3, 0, 1) + versions(3, 2, 2), 3) == [2]
 }
 
+test "twins free what losing them all would, however many they are" {
+  all = List.filled_by(5, id => snapshot(id))
+  expect survivors(all, versions(1, 0, 0) + versions(2, 1, 3) + versions(1, 4, 4), 2) == [0, 4]
+}
+
+test "twins don't free their copies once each" {
+  all = List.filled_by(4, id => snapshot(id))
+  expect survivors(all, versions(2, 0, 2) + versions(3, 3, 3), 4) == [0, 1, 2]
+}
+
+test "twins get their second chance together" {
+  all = [snapshot(0), snapshot(1), snapshot(2, priority: 1)]
+  expect survivors(all, versions(1, 0, 1) + versions(5, 2, 2), 3) == [0, 1]
+}
+
+test "twins stay for as long as one that's weighed apart does" {
+  apart = each(snapshot(1, is_protected: true), snapshot(1, priority: 1))
+  all = [snapshot(0), apart, snapshot(2), snapshot(3)]
+  expect survivors(all, versions(5, 0, 2) + versions(1, 3, 3), 5) == [0, 1, 2]
+}
+
+test "twins of different priorities all go once the highest has to" {
+  all = [snapshot(0), snapshot(1, priority: 1), snapshot(2), snapshot(3, priority: 2)]
+  expect survivors(all, versions(5, 0, 2) + versions(1, 3, 3), 5) == [3]
+}
+
 test "a snapshot that would free nothing stays, whatever its priority" {
   kept = [snapshot(0, is_protected: true), snapshot(1, priority: -9), snapshot(2)]
   expect survivors(kept, versions(3, 0, 1) + versions(1, 2, 2), 3) == [0, 1]

@@ -1,6 +1,12 @@
 // The order in which snapshots are given up, written plainly for the claims to use.
 part of eviction
 
+// The snapshots that stay. Each group of twins is weighed as its oldest, and shares that one's
+// fate.
+pub spec fn planned_survivors(versions: [Readers], all: [Snapshot], capacity: Int) -> [Snapshot] {
+  whole_groups(versions, all, lone_survivors(versions, eldest(versions, all), capacity))
+}
+
 // How many slots would really be saved without the snapshot at this position.
 spec fn really_frees(versions: [Readers], kept: [Snapshot], at: Int) -> Int {
   if 0 <= at < kept.size { space(versions, kept) - space(versions, kept.without(at)) } else { 0 }
@@ -27,14 +33,14 @@ spec fn goes_before(one: Snapshot, one_frees: Int, other: Snapshot, other_frees:
   one.id < other.id
 }
 
-// The snapshots that stay. They go one by one until the rest fit, and then each victim gets a
-// second chance, the last first.
-pub spec fn planned_survivors(versions: [Readers], all: [Snapshot], capacity: Int) -> [Snapshot] {
+// The snapshots that stay if each is weighed alone. They go one by one until the rest fit, and then
+// each victim gets a second chance, the last first.
+spec fn lone_survivors(versions: [Readers], all: [Snapshot], capacity: Int) -> [Snapshot] {
   decreases all.size
 
   if space(versions, all) <= capacity { return all }
   at = range_list(0, all.size).find_where(at => goes_next(versions, all, at)) else return all
-  second_chance(versions, planned_survivors(versions, all.without(at), capacity), all[at], capacity)
+  second_chance(versions, lone_survivors(versions, all.without(at), capacity), all[at], capacity)
 }
 
 spec fn second_chance(
@@ -68,12 +74,12 @@ spec fn second_chances(
   )
 }
 
-// Only one snapshot can be next, so `planned_survivors` takes that one.
+// Only one snapshot can be next, so `lone_survivors` takes that one.
 proof fn survivors_after(versions: [Readers], all: [Snapshot], at: Int, capacity: Int) {
   require space(versions, all) > capacity, goes_next(versions, all, at)
-  claim planned_survivors(versions, all, capacity) == second_chance(
+  claim lone_survivors(versions, all, capacity) == second_chance(
     versions,
-    planned_survivors(versions, all.without(at), capacity),
+    lone_survivors(versions, all.without(at), capacity),
     all[at],
     capacity,
   )
@@ -82,10 +88,23 @@ proof fn survivors_after(versions: [Readers], all: [Snapshot], at: Int, capacity
   prove range_list(0, all.size).find_where(i => goes_next(versions, all, i)) == at
 }
 
-// If giving up one snapshot of the lowest priority would make room, no second one is lost.
-pub proof fn one_is_enough(versions: [Readers], all: [Snapshot], at: Int, capacity: Int) {
+// If giving up one group of the lowest priority would make room, no snapshot of a second is lost.
+pub proof fn one_is_enough(versions: [Readers], all: [Snapshot], victim: Snapshot, capacity: Int) {
+  require in_order(all), all.has(victim), not victim.is_protected
+  require every other in all { other.is_protected or other.priority >= victim.priority }
+  require space(versions, all.filter(one => not go_together(versions, one, victim))) <= capacity
+
+  spec kept = planned_survivors(versions, all, capacity)
+  claim every one in all {
+    every other in all {
+      kept.has(one) or kept.has(other) or go_together(versions, one, other)
+    }
+  }
+}
+
+pub proof fn one_alone_is_enough(versions: [Readers], all: [Snapshot], at: Int, capacity: Int) {
   require 0 <= at < all.size, not all[at].is_protected
   require every other in all { other.is_protected or other.priority >= all[at].priority }
   require space(versions, all.without(at)) <= capacity
-  claim planned_survivors(versions, all, capacity).size >= all.size - 1
+  claim lone_survivors(versions, all, capacity).size >= all.size - 1
 }

@@ -98,6 +98,46 @@ test "a full side area costs the snapshot with the lowest priority" with scenari
   })
 }
 
+test "twins go together, before a newer review that frees no more" with scenarios {
+  with_tool(() => {
+    for command in [
+      "init --side-pages 1",
+      "set A --status layout",
+      "snapshot ven",
+      "snapshot sam",
+      "set A --status anim",
+      "snapshot lun",
+    ] {
+      _ = ok(command)
+    }
+
+    reviewed = ok("list")
+    expect ok("set A --status ok") == "gave up ven to make room\ngave up sam to make room\n"
+    expect ok("list --at lun") == reviewed
+  })
+}
+
+test "the copies that an edit would have made count toward what twins free" with scenarios {
+  with_tool(() => {
+    write_file("ven.csv", "shot;status;note\nSH010;anim;\nSH020;layout;{"x".repeat(3100)}\n")
+    write_file("lun.csv", "shot;status\nSH010;ok\nSH020;anim\n")
+    for command in [
+      "init --side-pages 2",
+      "set SH010 --status layout",
+      "snapshot jeu",
+      "import ven.csv",
+      "snapshot ven",
+      "snapshot sam",
+    ] {
+      expect ok(command) == ""
+    }
+
+    expect ok("import lun.csv") == "gave up ven to make room\ngave up sam to make room\n"
+    expect ok("list --at jeu")
+      == "shot   status  artist  frames  note\nSH010  layout               0\n"
+  })
+}
+
 test "an edit is refused rather than give up a protected snapshot" with scenarios {
   with_tool(() => {
     init_three_pages(1)
