@@ -278,6 +278,35 @@ test "among equal priorities, the victims are those that whole snapshots would g
   }
 }
 
+// Takes four reviews, and after each writes the pages that three bits of `history` name. The review
+// numbered `repeated` is taken twice. Returns the names that each write gave up.
+fn losses(capacity: Size, history: Int, priorities: [Int], repeated: Int?) -> List<List<Text>> {
+  var rig = Rig(capacity, 3), lost = List<List<Text>>()
+  for review, mask in [history % 8, history / 8 % 8, history / 64, 7] {
+    rig.snap("s{review}", priorities[review])
+    if repeated == review { rig.snap("again", priorities[review]) }
+    pages = [Size(0), 1, 2].filter(page => ((mask >> page) & 1) == 1)
+    lost.push(rig.write(pages, u32(review + 100)))
+  }
+
+  lost
+}
+
+test "a review that's taken twice changes no other's fate, and shares its own with its twin" {
+  capacity = each(Size(2), Size(3), Size(4))
+  priorities = each([0, 0, 0, 0], [1, 0, 1, 0], [0, 1, 1, 2])
+  for history in 0..512 {
+    once = losses(capacity, history, priorities, none)
+    for review in 0..4 {
+      expected = once.map(names => names.flat_map(name => {
+        if name == "s{review}" { [copy name, "again"] } else { [copy name] }
+      }))
+
+      expect losses(capacity, history, priorities, review) == expected
+    }
+  }
+}
+
 // Two snapshots of one page, which has been overwritten since.
 fn saved_with(slots: [PageCopy?], first_page_count: Size = 1) -> List<u8> {
   bytes.encode(SavedCatalog {

@@ -138,6 +138,78 @@ test "the copies that an edit would have made count toward what twins free" with
   })
 }
 
+// Runs `between` after ven is taken, and then has ven and sam share the side area's two copies.
+// Returns what's printed by an edit that needs a third, for lun.
+fn compete_with_lun(between: fn()) -> Text {
+  init_three_pages(2)
+  _ = ok("snapshot ven")
+  between()
+  write_file("both.csv", "shot;frames\na;7\nb;7\n")
+  for command in ["snapshot sam", "import both.csv", "snapshot lun"] { expect ok(command) == "" }
+  ok("set a --frames 8")
+}
+
+test "an edit that's refused, or changes nothing, doesn't part twins" with scenarios {
+  with_tool(() => {
+    write_file("same.csv", "shot;frames\na;0\nb;0\n")
+    write_file("twice.csv", "shot;frames\na;1\na;0\n")
+    write_file("all.csv", "shot;frames\na;1\nb;1\nc;1\n")
+    printed = compete_with_lun(() => {
+      _ = ok("snapshot signed --protect")
+      for command, exit_code in Map.of_pairs([
+        ("set a --frames 0", 0),
+        ("import same.csv", 0),
+        ("import twice.csv", 1),
+        ("remove z", 1),
+        ("import all.csv", 4),
+        ("unprotect signed", 0),
+        ("drop signed", 0),
+      ]) {
+        expect run_command(command).exit_code == exit_code
+      }
+    })
+
+    expect printed == "gave up ven to make room\ngave up sam to make room\n"
+  })
+}
+
+test "an edit that only adds a page parts twins, even if it's undone" with scenarios {
+  is_undone = each(false, true)
+  with_tool(() => {
+    printed = compete_with_lun(() => {
+      _ = ok("set d --note {"x".repeat(2000)}")
+      if is_undone { _ = ok("remove d") }
+    })
+
+    expect printed == "gave up lun to make room\n"
+  })
+}
+
+test "an edit that's undone parts twins, though their pages have the same bytes" with scenarios {
+  with_tool(() => {
+    init_three_pages(3)
+    write_file("both.csv", "shot;frames\na;7\nb;7\n")
+    for command in [
+      "snapshot ven", "set c --frames 1", "set c --frames 0", "snapshot sam", "import both.csv",
+      "snapshot lun",
+    ] {
+      expect ok(command) == ""
+    }
+
+    expect ok("set a --frames 8") == "gave up ven to make room\n"
+  })
+}
+
+test "the table and a drop take each twin alone" with scenarios {
+  with_tool(() => {
+    init_three_pages(1)
+    for command in ["snapshot ven", "snapshot sam", "set a --frames 1"] { _ = ok(command) }
+    expect rows_of("snapshots")[..2].map(row => row[5..].join(" ")) == ["1 1 0", "1 1 0"]
+    expect ok("drop ven") == "freed 0 pages\n"
+    expect ok("drop sam") == "freed 1 page\n"
+  })
+}
+
 test "an edit is refused rather than give up a protected snapshot" with scenarios {
   with_tool(() => {
     init_three_pages(1)
