@@ -1,10 +1,10 @@
 // Decides which snapshots to give up when the side area is too small for them all.
-part eviction_rules
+part eviction_lemmas, eviction_rules
 
 import ./snapshots {
   Readers, Snapshot, in_order, protected_among, space, space_freed_by_each, space_needed,
 }
-import ./twins { eldest, go_together, whole_groups }
+import ./twins { are_twins, eldest, go_together, goes_with_any, whole_groups }
 
 // How many slots it would take to keep `victim` too, if all that ranks below it were given up.
 pub spec fn space_to_spare(versions: [Readers], kept: [Snapshot], victim: Snapshot) -> Int {
@@ -39,7 +39,12 @@ pub fn choose_survivors(
   }
 
   // Twins read the same versions, so the oldest of a group frees what the whole group would.
-  chosen = try choose_lone_survivors(twins.find_eldest(versions, snapshots), versions, capacity)
+  firsts = twins.find_eldest(versions, snapshots)
+  proof twins.each_has_one_eldest(versions, snapshots)
+  proof twins.same_groups_same_space(versions, protected_among(snapshots), protected_among(firsts))
+  chosen = try choose_lone_survivors(firsts, versions, capacity)
+  proof twins.groups_need_no_more(versions, snapshots, chosen)
+  proof groups_go_for_cause(versions, snapshots, chosen, capacity)
   twins.find_whole_groups(versions, snapshots, chosen)
 }
 

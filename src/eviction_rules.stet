@@ -7,6 +7,10 @@ pub spec fn planned_survivors(versions: [Readers], all: [Snapshot], capacity: In
   whole_groups(versions, all, lone_survivors(versions, eldest(versions, all), capacity))
 }
 
+spec fn without_group(versions: [Readers], all: [Snapshot], victim: Snapshot) -> [Snapshot] {
+  all.filter(one => not go_together(versions, one, victim))
+}
+
 // How many slots would really be saved without the snapshot at this position.
 spec fn really_frees(versions: [Readers], kept: [Snapshot], at: Int) -> Int {
   if 0 <= at < kept.size { space(versions, kept) - space(versions, kept.without(at)) } else { 0 }
@@ -92,7 +96,7 @@ proof fn survivors_after(versions: [Readers], all: [Snapshot], at: Int, capacity
 pub proof fn one_is_enough(versions: [Readers], all: [Snapshot], victim: Snapshot, capacity: Int) {
   require in_order(all), all.has(victim), not victim.is_protected
   require every other in all { other.is_protected or other.priority >= victim.priority }
-  require space(versions, all.filter(one => not go_together(versions, one, victim))) <= capacity
+  require space(versions, without_group(versions, all, victim)) <= capacity
 
   spec kept = planned_survivors(versions, all, capacity)
   claim every one in all {
@@ -100,11 +104,13 @@ pub proof fn one_is_enough(versions: [Readers], all: [Snapshot], victim: Snapsho
       kept.has(one) or kept.has(other) or go_together(versions, one, other)
     }
   }
-}
 
-pub proof fn one_alone_is_enough(versions: [Readers], all: [Snapshot], at: Int, capacity: Int) {
-  require 0 <= at < all.size, not all[at].is_protected
-  require every other in all { other.is_protected or other.priority >= all[at].priority }
-  require space(versions, all.without(at)) <= capacity
-  claim lone_survivors(versions, all, capacity).size >= all.size - 1
+  firsts = eldest(versions, all)
+  twins.each_has_one_eldest(versions, all)
+  if firsts.find_where(first => go_together(versions, victim, first)) is some(at) {
+    rest_need_same_space(versions, all, firsts, at)
+    prove without_group(versions, all, victim) == without_group(versions, all, firsts[at])
+    one_alone_is_enough(versions, firsts, at, capacity)
+    one_group_is_lost(versions, all, firsts, lone_survivors(versions, firsts, capacity))
+  }
 }

@@ -1,0 +1,85 @@
+// The steps that carry a proof from snapshots that are weighed alone over to their twins.
+part of eviction
+
+proof fn groups_go_for_cause(
+  versions: [Readers],
+  all: [Snapshot],
+  chosen: [Snapshot],
+  capacity: Int,
+) {
+  require in_order(all), every one in chosen { all.has(one) }
+  require every one in eldest(versions, all) {
+    chosen.has(one) or (not one.is_protected and space_to_spare(versions, chosen, one) > capacity)
+  }
+
+  spec kept = whole_groups(versions, all, chosen)
+  claim every one in all {
+    kept.has(one) or (not one.is_protected and space_to_spare(versions, kept, one) > capacity)
+  } by {
+    if eldest(versions, all).first_where(first => go_together(versions, one, first))
+        is some(first) {
+      prove space_to_spare(versions, kept, one) == space_to_spare(versions, kept, first)
+      more_snapshots_need_more(versions, chosen, kept, first)
+    }
+  }
+
+  twins.each_has_one_eldest(versions, all)
+  twins.groups_need_no_more(versions, all, chosen)
+}
+
+proof fn one_alone_is_enough(versions: [Readers], all: [Snapshot], at: Int, capacity: Int) {
+  require 0 <= at < all.size, not all[at].is_protected
+  require every other in all { other.is_protected or other.priority >= all[at].priority }
+  require space(versions, all.without(at)) <= capacity
+  claim lone_survivors(versions, all, capacity).size >= all.size - 1
+  claim every one in all {
+    every other in all {
+      one == other
+        or lone_survivors(versions, all, capacity).has(one)
+        or lone_survivors(versions, all, capacity).has(other)
+    }
+  }
+}
+
+// Losing one of `firsts` leaves as much to be stored as losing its whole group.
+proof fn rest_need_same_space(versions: [Readers], all: [Snapshot], firsts: [Snapshot], at: Int) {
+  require 0 <= at < firsts.size, in_order(firsts)
+  require every one in firsts { all.has(one) }
+  require every one in all { goes_with_any(versions, firsts, one) }
+  require every one in firsts {
+    one == firsts[at] or not go_together(versions, one, firsts[at])
+  }
+
+  claim space(versions, firsts.without(at))
+    == space(versions, without_group(versions, all, firsts[at]))
+
+  snapshots.ids_rise(firsts)
+  prove every one in firsts.without(at) { without_group(versions, all, firsts[at]).has(one) }
+  prove every one in firsts { one == firsts[at] or firsts.without(at).has(one) }
+  twins.same_groups_same_space(
+    versions,
+    firsts.without(at),
+    without_group(versions, all, firsts[at]),
+  )
+}
+
+proof fn one_group_is_lost(
+  versions: [Readers],
+  all: [Snapshot],
+  firsts: [Snapshot],
+  chosen: [Snapshot],
+) {
+  require every one in all { goes_with_any(versions, firsts, one) }
+  require every one in firsts {
+    every other in firsts { one == other or chosen.has(one) or chosen.has(other) }
+  }
+
+  spec kept = whole_groups(versions, all, chosen)
+  claim every one in all {
+    every other in all {
+      kept.has(one) or kept.has(other) or go_together(versions, one, other)
+    }
+  }
+
+  prove every one in all { kept.has(one) == goes_with_any(versions, chosen, one) }
+}
