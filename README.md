@@ -68,7 +68,11 @@ change. With a million shots, an edit took 0.2 s, and an import of them all 1.5 
   snapshots' copies wouldn't fit, and then nothing changes.
 - The snapshots that go are those that the rule above names (src/eviction_rules.stet). One is only
   given up if it wouldn't fit even without every unprotected one of a lower priority. If losing one
-  of the lowest priority would make room, no second one is lost.
+  of the lowest priority would make room, no second one is lost. There, twins that are weighed as
+  one count as one.
+- Two snapshots are taken for twins exactly when they share every page. A write never gives up one
+  and keeps the other. It keeps the same other snapshots whether or not a review has a later twin of
+  the same priority and protection.
 - A drop frees precisely the copies that no other snapshot reads, and their number is the cost that
   the catalog gave for it. A snapshot's `copies` are its pages in the side area, and its `shared`
   ones are those that another reads too. The counts of slots in use, and of those that protected
@@ -76,7 +80,9 @@ change. With a million shots, an edit took 0.2 s, and an import of them all 1.5 
 - The side area never has more slots than its limit, or a copy that no snapshot reads.
 
 These stop at the catalog's numbers. Printing them in the right columns is only tested. They also
-take an edit's pages as given: putting a shot on another page might have needed fewer copies.
+take an edit's pages as given: putting a shot on another page might have needed fewer copies. The
+claims on twins are about one write. Over a whole history, it's only tested that snapshots share
+every page just when no edit changed anything between them, and that a twin costs no other review.
 
 **Proved of every commit** (src/pager.stet, src/commit_rules.stet):
 - It keeps each protected snapshot. Each page of a retained snapshot is either left alone, or is in

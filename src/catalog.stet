@@ -10,6 +10,7 @@ import ./side_area {
 import ./snapshots {
   Id, Readers, Snapshot, first_from, in_order, is_needed, is_read, is_read_only_by, protected_among,
 }
+import ./twins { are_twins }
 
 // `first_reader` is the id of the first snapshot that is taken after the page was written.
 pub data LivePage { first_reader: Id, checksum: u32 }
@@ -314,6 +315,13 @@ pub fn Catalog.overwrite(edit self, checksums: Map<Size, u32>) -> WritePlan {
     @snapshots == eviction.planned_survivors(wanted, old @snapshots, @capacity)
   }
 
+  // A snapshot is never given up while its twin is kept, whatever their priorities and protection.
+  claim if succeeds {
+    every lost in result.given_up {
+      every snapshot in @snapshots { not (old self).have_same_pages(lost, snapshot) }
+    }
+  }
+
   // Every snapshot that's retained reads what it read before.
   claim if succeeds {
     every snapshot in @snapshots {
@@ -370,6 +378,15 @@ fn Catalog.versions_after(self, checksums: Map<Size, u32>) -> List<Readers> {
   claim result[..occupied(@slots)] == stored_versions(@slots)
   claim every at, page in checksums.keys() {
     result[occupied(@slots) + at] == Readers { first: @live[page].first_reader, end: @next_id }
+  }
+
+  // Whatever is overwritten, they show as twins precisely the snapshots that share every page.
+  claim every one in @snapshots {
+    every other in @snapshots {
+      are_twins(result, one, other) == @have_same_pages(one, other)
+    }
+  } by {
+    twins_have_same_pages(self, result, one, other)
   }
 
   stored_versions(@slots) + checksums.keys().map(page => @copy_of(page)).map(held => held.readers)

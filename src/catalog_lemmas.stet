@@ -7,6 +7,113 @@ pub proof fn page_is_found(catalog: Catalog, snapshot: Snapshot, page: Size) {
   claim (catalog.location_of(snapshot.id, page) is not none) == (page < snapshot.page_count)
 }
 
+// `versions` are the stored ones, and those of any live pages.
+proof fn twins_have_same_pages(
+  catalog: Catalog,
+  versions: [Readers],
+  one: Snapshot,
+  other: Snapshot,
+) {
+  require catalog.snapshots.has(one), catalog.snapshots.has(other)
+  require every readers in stored_versions(catalog.slots) { versions.has(readers) }
+  require every readers in versions {
+    stored_versions(catalog.slots).has(readers) or any current in catalog.live {
+      readers == Readers { first: current.first_reader, end: catalog.next_id }
+    }
+  }
+
+  claim are_twins(versions, one, other) == catalog.have_same_pages(one, other)
+
+  if one.id <= other.id {
+    stored_twins_share_pages(catalog, one, other)
+    same_pages_pass_no_bound(catalog, one, other)
+  } else {
+    stored_twins_share_pages(catalog, other, one)
+    same_pages_pass_no_bound(catalog, other, one)
+  }
+}
+
+proof fn stored_twins_share_pages(catalog: Catalog, older: Snapshot, newer: Snapshot) {
+  require catalog.snapshots.has(older), catalog.snapshots.has(newer), older.id <= newer.id
+  claim if are_twins(stored_versions(catalog.slots), older, newer) {
+    catalog.have_same_pages(older, newer)
+  }
+
+  if are_twins(stored_versions(catalog.slots), older, newer) {
+    prove every slot in catalog.slots { reads(older, slot) == reads(newer, slot) }
+    prove every page in 0..older.page_count {
+      catalog.location_of(older.id, page) == catalog.location_of(newer.id, page)
+    } by {
+      prove every slot in catalog.slots {
+        serves(slot, older.id, page) == serves(slot, newer.id, page)
+      }
+
+      prove copies_for(catalog.slots, older.id, page) == copies_for(catalog.slots, newer.id, page)
+    }
+  }
+}
+
+proof fn same_pages_pass_no_bound(catalog: Catalog, older: Snapshot, newer: Snapshot) {
+  require catalog.snapshots.has(older), catalog.snapshots.has(newer), older.id <= newer.id
+  claim if catalog.have_same_pages(older, newer) {
+    are_twins(stored_versions(catalog.slots), older, newer) and every current in catalog.live {
+      (older.id < current.first_reader) == (newer.id < current.first_reader)
+    }
+  }
+
+  if catalog.have_same_pages(older, newer) {
+    prove every page, current in catalog.live {
+      (older.id < current.first_reader) == (newer.id < current.first_reader)
+    }
+
+    prove every at, slot in catalog.slots {
+      if slot is some(held) { are_twins([held.readers], older, newer) }
+    } by {
+      if slot is some(held)
+          and catalog.snapshots.first_where(reader => held.readers.has(reader.id)) is some(reader) {
+        copy_passes_no_bound(catalog, older, newer, reader, at, held)
+      }
+    }
+  }
+}
+
+// A snapshot between the two would read the same copy of a page as they do, and so no other.
+proof fn copy_passes_no_bound(
+  catalog: Catalog,
+  older: Snapshot,
+  newer: Snapshot,
+  reader: Snapshot,
+  at: Size,
+  held: PageCopy,
+) {
+  require catalog.snapshots.has(older), catalog.snapshots.has(newer), older.id <= newer.id
+  require catalog.have_same_pages(older, newer)
+  require at < catalog.slots.size, catalog.slots[at] == held
+  require catalog.snapshots.has(reader), held.readers.has(reader.id)
+  claim are_twins([held.readers], older, newer)
+
+  snapshots.ids_rise(catalog.snapshots)
+  copy_is_found(catalog, reader, at, held)
+  if held.readers.has(older.id) { copy_is_found(catalog, older, at, held) }
+  if held.readers.has(newer.id) { copy_is_found(catalog, newer, at, held) }
+  if older.id <= reader.id <= newer.id {
+    prove held.page < newer.page_count
+    page_is_found(catalog, older, held.page)
+    if catalog.location_of(older.id, held.page)?.place is some(:side(slot))
+        and catalog.slots[slot] is some(shared) {
+      copy_is_found(catalog, reader, slot, shared)
+    }
+  }
+}
+
+proof fn copy_is_found(catalog: Catalog, snapshot: Snapshot, at: Size, held: PageCopy) {
+  require catalog.snapshots.has(snapshot), held.readers.has(snapshot.id)
+  require at < catalog.slots.size, catalog.slots[at] == held
+  claim held.page < snapshot.page_count
+  claim catalog.location_of(snapshot.id, held.page)
+    == Location { place: :side(at), checksum: held.checksum }
+}
+
 proof fn write_keeps_pages(
   before: Catalog,
   after: Catalog,

@@ -27,6 +27,13 @@ pub spec fn Catalog.location_of(self, id: Id, page: Size) -> Location? {
   Location { place: :side(slot), checksum: (try @slots[slot]).checksum }
 }
 
+// Whether two snapshots have the same pages, and find each of them in the same place.
+spec fn Catalog.have_same_pages(self, one: Snapshot, other: Snapshot) -> Bool {
+  one.page_count == other.page_count and every page in 0..one.page_count {
+    @location_of(one.id, page) == @location_of(other.id, page)
+  }
+}
+
 spec fn reads(snapshot: Snapshot, slot: PageCopy?) -> Bool {
   slot is some(held) and held.readers.first <= snapshot.id < held.readers.end
 }

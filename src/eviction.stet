@@ -38,6 +38,14 @@ pub fn choose_survivors(
     }
   }
 
+  claim if result is some(kept) {
+    every snapshot in snapshots {
+      every other in kept {
+        kept.has(snapshot) or not are_twins(versions, snapshot, other)
+      }
+    }
+  }
+
   // Twins read the same versions, so the oldest of a group frees what the whole group would.
   firsts = twins.find_eldest(versions, snapshots)
   proof twins.each_has_one_eldest(versions, snapshots)
@@ -45,6 +53,7 @@ pub fn choose_survivors(
   chosen = try choose_lone_survivors(firsts, versions, capacity)
   proof twins.groups_need_no_more(versions, snapshots, chosen)
   proof groups_go_for_cause(versions, snapshots, chosen, capacity)
+  proof twins_cost_nothing(versions, whole_groups(versions, snapshots, chosen))
   twins.find_whole_groups(versions, snapshots, chosen)
 }
 

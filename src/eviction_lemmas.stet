@@ -83,3 +83,22 @@ proof fn one_group_is_lost(
 
   prove every one in all { kept.has(one) == goes_with_any(versions, chosen, one) }
 }
+
+proof fn survivors_were_there(versions: [Readers], all: [Snapshot], capacity: Int) {
+  decreases all.size
+  claim every one in lone_survivors(versions, all, capacity) { all.has(one) }
+
+  if range_list(0, all.size).find_where(at => goes_next(versions, all, at)) is some(at) {
+    survivors_were_there(versions, all.without(at), capacity)
+  }
+}
+
+proof fn twins_cost_nothing(versions: [Readers], kept: [Snapshot]) {
+  claim every one: Snapshot {
+    every other in kept {
+      if are_twins(versions, one, other) {
+        space_to_spare(versions, kept, one) <= space(versions, kept)
+      }
+    }
+  }
+}

@@ -114,3 +114,54 @@ pub proof fn one_is_enough(versions: [Readers], all: [Snapshot], victim: Snapsho
     one_group_is_lost(versions, all, firsts, lone_survivors(versions, firsts, capacity))
   }
 }
+
+// Whichever groups are left, the oldest of one is credited with what losing it whole would free.
+pub proof fn eldest_frees_what_its_group_would(
+  versions: [Readers],
+  all: [Snapshot],
+  left: [Snapshot],
+  at: Int,
+) {
+  require in_order(all), in_order(left), 0 <= at < left.size
+  require every one in left { eldest(versions, all).has(one) }
+
+  spec kept = whole_groups(versions, all, left)
+  claim really_frees(versions, left, at)
+    == space(versions, kept) - space(versions, without_group(versions, kept, left[at]))
+
+  twins.each_has_one_eldest(versions, all)
+  twins.groups_need_no_more(versions, all, left)
+  rest_need_same_space(versions, kept, left, at)
+}
+
+// The same snapshots stay whether or not a review was taken again.
+pub proof fn taking_twice_changes_nothing(
+  versions: [Readers],
+  all: [Snapshot],
+  again: Int,
+  capacity: Int,
+) {
+  require in_order(all), 0 <= again < all.size
+  require any first in 0..again { go_together(versions, all[first], all[again]) }
+  claim every one in all.without(again) {
+    planned_survivors(versions, all, capacity).has(one)
+      == planned_survivors(versions, all.without(again), capacity).has(one)
+  }
+
+  twins.eldest_without_repeat(versions, all, again)
+}
+
+// If no snapshots go together, each is weighed alone.
+pub proof fn without_twins_each_is_alone(versions: [Readers], all: [Snapshot], capacity: Int) {
+  require every one in all {
+    every other in all { one == other or not go_together(versions, one, other) }
+  }
+
+  claim every one in all {
+    planned_survivors(versions, all, capacity).has(one)
+      == lone_survivors(versions, all, capacity).has(one)
+  }
+
+  filter_all(all, one => twins.is_eldest(versions, all, one))
+  survivors_were_there(versions, all, capacity)
+}

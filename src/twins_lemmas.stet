@@ -81,3 +81,20 @@ pub proof fn groups_need_no_more(versions: [Readers], all: [Snapshot], chosen: [
   prove every one in chosen { whole.has(one) }
   same_groups_same_space(versions, whole, chosen)
 }
+
+pub proof fn eldest_without_repeat(versions: [Readers], all: [Snapshot], again: Int) {
+  require in_order(all), 0 <= again < all.size
+  require any first in 0..again { go_together(versions, all[first], all[again]) }
+  claim eldest(versions, all.without(again)) == eldest(versions, all)
+
+  snapshots.ids_rise(all)
+  rest = all.without(again)
+  prove not is_eldest(versions, all, all[again])
+  prove every one in all { one == all[again] or rest.has(one) }
+  prove every one in rest {
+    is_eldest(versions, rest, one) == is_eldest(versions, all, one)
+  }
+
+  filter_same(rest, one => is_eldest(versions, rest, one), one => is_eldest(versions, all, one))
+  prove rest.filter(one => is_eldest(versions, all, one)) == eldest(versions, all)
+}
