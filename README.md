@@ -36,6 +36,10 @@ The store is the folder `shots.store`, or the one that `--store DIR` names. Comm
 same time take turns. The exit code is 1 for a request that's refused, 2 for a wrong command line,
 3 for a file that's damaged or can't be read or written, and 4 if protected snapshots leave no room.
 
+Names are the same only if they're the same byte for byte. Beware that é can be written as one
+character, or as an e and a separate accent. The two look alike, but name different shots or
+snapshots.
+
 ## Which snapshots are given up
 The lowest priority goes first. Among equals it's the one that really frees the most, counting the
 copies that the edit would have had to make for it, and then the oldest. Once the edit fits, each
