@@ -24,6 +24,7 @@ proof fn twins_have_same_pages(
 
   claim are_twins(versions, one, other) == catalog.have_same_pages(one, other)
 
+  // Each lemma gives one direction, and takes the older snapshot first.
   if one.id <= other.id {
     stored_twins_share_pages(catalog, one, other)
     same_pages_pass_no_bound(catalog, one, other)
@@ -38,19 +39,6 @@ proof fn stored_twins_share_pages(catalog: Catalog, older: Snapshot, newer: Snap
   claim if are_twins(stored_versions(catalog.slots), older, newer) {
     catalog.have_same_pages(older, newer)
   }
-
-  if are_twins(stored_versions(catalog.slots), older, newer) {
-    prove every slot in catalog.slots { reads(older, slot) == reads(newer, slot) }
-    prove every page in 0..older.page_count {
-      catalog.location_of(older.id, page) == catalog.location_of(newer.id, page)
-    } by {
-      prove every slot in catalog.slots {
-        serves(slot, older.id, page) == serves(slot, newer.id, page)
-      }
-
-      prove copies_for(catalog.slots, older.id, page) == copies_for(catalog.slots, newer.id, page)
-    }
-  }
 }
 
 proof fn same_pages_pass_no_bound(catalog: Catalog, older: Snapshot, newer: Snapshot) {
@@ -62,10 +50,6 @@ proof fn same_pages_pass_no_bound(catalog: Catalog, older: Snapshot, newer: Snap
   }
 
   if catalog.have_same_pages(older, newer) {
-    prove every page, current in catalog.live {
-      (older.id < current.first_reader) == (newer.id < current.first_reader)
-    }
-
     prove every at, slot in catalog.slots {
       if slot is some(held) { are_twins([held.readers], older, newer) }
     } by {
@@ -96,14 +80,7 @@ proof fn copy_passes_no_bound(
   copy_is_found(catalog, reader, at, held)
   if held.readers.has(older.id) { copy_is_found(catalog, older, at, held) }
   if held.readers.has(newer.id) { copy_is_found(catalog, newer, at, held) }
-  if older.id <= reader.id <= newer.id {
-    prove held.page < newer.page_count
-    page_is_found(catalog, older, held.page)
-    if catalog.location_of(older.id, held.page)?.place is some(:side(slot))
-        and catalog.slots[slot] is some(shared) {
-      copy_is_found(catalog, reader, slot, shared)
-    }
-  }
+  if older.id <= reader.id <= newer.id { prove held.page < newer.page_count }
 }
 
 proof fn copy_is_found(catalog: Catalog, snapshot: Snapshot, at: Size, held: PageCopy) {

@@ -55,7 +55,6 @@ proof fn rest_need_same_space(versions: [Readers], all: [Snapshot], firsts: [Sna
 
   snapshots.ids_rise(firsts)
   prove every one in firsts.without(at) { without_group(versions, all, firsts[at]).has(one) }
-  prove every one in firsts { one == firsts[at] or firsts.without(at).has(one) }
   twins.same_groups_same_space(
     versions,
     firsts.without(at),
@@ -80,8 +79,6 @@ proof fn one_group_is_lost(
       kept.has(one) or kept.has(other) or go_together(versions, one, other)
     }
   }
-
-  prove every one in all { kept.has(one) == goes_with_any(versions, chosen, one) }
 }
 
 proof fn survivors_were_there(versions: [Readers], all: [Snapshot], capacity: Int) {

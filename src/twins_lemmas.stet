@@ -12,23 +12,7 @@ proof fn groups_match(versions: [Readers]) {
         == (one.page_count == other.page_count
           and bounds_passed(versions, one.id) == bounds_passed(versions, other.id))
     }
-  } by {
-    if one.id <= other.id {
-      passes_no_bound(versions, one.id, other.id)
-    } else {
-      passes_no_bound(versions, other.id, one.id)
-    }
   }
-}
-
-proof fn passes_no_bound(versions: [Readers], earlier: Id, later: Id) {
-  require earlier <= later
-  claim bounds_passed(versions, earlier) <= bounds_passed(versions, later)
-  claim (bounds_passed(versions, earlier) == bounds_passed(versions, later))
-    == every readers in versions {
-      (earlier < readers.first) == (later < readers.first)
-        and (earlier < readers.end) == (later < readers.end)
-    }
 }
 
 // Each snapshot's group has an oldest, and only one.
@@ -56,8 +40,6 @@ proof fn has_eldest(versions: [Readers], all: [Snapshot], one: Snapshot) {
   if all.first_where(other => other.id < one.id and go_together(versions, one, other))
       is some(older) {
     has_eldest(versions, all, older)
-  } else {
-    prove eldest(versions, all).has(one)
   }
 }
 
@@ -66,8 +48,6 @@ pub proof fn same_groups_same_space(versions: [Readers], these: [Snapshot], thos
   require every one in these { goes_with_any(versions, those, one) }
   require every one in those { goes_with_any(versions, these, one) }
   claim space(versions, these) == space(versions, those)
-
-  prove every readers in versions { is_read(readers, these) == is_read(readers, those) }
 }
 
 pub proof fn groups_need_no_more(versions: [Readers], all: [Snapshot], chosen: [Snapshot]) {
@@ -78,7 +58,6 @@ pub proof fn groups_need_no_more(versions: [Readers], all: [Snapshot], chosen: [
   claim space(versions, whole) == space(versions, chosen)
 
   snapshots.ids_rise(all)
-  prove every one in chosen { whole.has(one) }
   same_groups_same_space(versions, whole, chosen)
 }
 
@@ -91,9 +70,6 @@ pub proof fn eldest_without_repeat(versions: [Readers], all: [Snapshot], again: 
   rest = all.without(again)
   prove not is_eldest(versions, all, all[again])
   prove every one in all { one == all[again] or rest.has(one) }
-  prove every one in rest {
-    is_eldest(versions, rest, one) == is_eldest(versions, all, one)
-  }
 
   filter_same(rest, one => is_eldest(versions, rest, one), one => is_eldest(versions, all, one))
   prove rest.filter(one => is_eldest(versions, all, one)) == eldest(versions, all)
