@@ -6,7 +6,7 @@ None.
 ## Rules that must always hold
 1. A review that is still listed shows the shot list exactly as it stood, even after a kill.
 2. A protected review is never given up. The edit is refused instead, and only if the protected
-   reviews alone leave no room for it.
+   reviews alone leave no room for it. A restore is also refused as rule 12 says.
 3. An edit happens whole or not at all. One that's refused costs no review, and one that was
    acknowledged is never lost.
 4. Dropping a review frees precisely the copies that no other review needs, and that's the cost
@@ -18,12 +18,24 @@ None.
 9. Taking a review twice, with the same priority and protection and no edit between, keeps and loses
    the same other reviews as taking it once.
 10. An edit never gives up a review and keeps its twin.
+11. After a restore, each shot that it covers is exactly as in its source, and no other has changed.
+12. A restore never gives up its source. It's refused if the source and the protected reviews
+    wouldn't fit, or if the source is unprotected and a review of a higher priority would go.
+13. A diff shows every difference, and nothing else.
+14. A dry run changes no byte of the store, and names exactly the changes and the lost reviews of
+    the real edit run next, or gives its refusal.
 
 ## Other rules
 - Snapshots are twins if no edit changed anything between them, whichever release took them. An edit
   that's refused, or leaves every shot as it was, doesn't part them. One that's undone later does.
 - When room has to be made, unprotected twins of the same priority are weighed as one snapshot.
   `drop` and `snapshots` take each twin alone.
+- A restore is refused for a review of a higher priority even if an import of the same values would
+  have cost that review too. It doesn't look for other victims. The message names the oldest such
+  review.
+- A restore sets shots and doesn't bring back old pages, so it frees none of its source's copies.
+- A dry run opens the store as its edit would. So it takes its turn like an edit, and is refused if
+  the files can't be opened for writing. It can't foresee a write that fails, as on a full disk.
 - A shot has just its five fields, and a status is free text.
 - A shot has to fit in one page, which allows about 4,000 bytes for all its fields.
 - A new shot goes on the first page with room, as does one that has outgrown its own, even where
@@ -39,12 +51,12 @@ None.
   may be separated by commas, semicolons, tabs or bars, whichever its header has.
 - A listing shows a line break or another control character in a field as �. Times are in UTC.
 - If an edit is committed but can't be put in place, the command warns and exits with 0. Reads show
-  the edit, and the next edit finishes it.
+  the edit, and the next edit finishes it, unless that one is refused or is a dry run.
 - A command keeps to the store that it opened, even if that folder is renamed or replaced meanwhile.
   The folder may be reached through a link, but its three files can't be symbolic links.
 - A damaged catalog or a missing file stops every command. A damaged live page stops every edit, and
   every listing that needs it, but not the taking of a snapshot. A damaged copy stops only the
-  listings of the snapshots that read it.
+  listings, diffs and restores of the snapshots that read it, whichever shots they name.
 - A damaged store is mended by restoring a backup. There's no repair and no export.
 - A live file that's longer than the catalog says, as when only the catalog was restored, stops
   every change and the listing of today's shots. Snapshots can still be read. An older catalog that
