@@ -2,11 +2,21 @@
 // then, so that a slow reader of the output holds nobody up.
 import io
 import ./catalog { Catalog, Location }
+import ./differences
 import ./pager { Pager }
 import ./reports
 import ./shot { Name }
 import ./shot_list { ListError, ShotList }
 import ./spreadsheet
+
+// Returns where a snapshot's pages are, or today's if it's none.
+fn locate(store: Pager, snapshot: Name?) -> List<Location> {
+  catalog = store.record.catalog
+  match snapshot {
+    some(name) => catalog.locate(catalog.snapshots[catalog.find(name)])
+    none => store.locate_live()
+  }
+}
 
 fn load_shots(store: Pager, locations: [Location]) -> ShotList {
   var shots = ShotList()
@@ -17,15 +27,18 @@ fn load_shots(store: Pager, locations: [Location]) -> ShotList {
 // Lists the shots with these names, or all of them if there are no names.
 pub fn list_shots(folder: Path, names: [Name], snapshot: Name?) -> Text {
   store = pager.open_to_read(folder)
-  catalog = store.record.catalog
-  locations = match snapshot {
-    some(name) => catalog.locate(catalog.snapshots[catalog.find(name)])
-    none => store.locate_live()
-  }
-
-  shots = load_shots(store, locations)
+  shots = load_shots(store, locate(store, snapshot))
   if names.is_empty() { return reports.shot_table(shots.shots()) }
   reports.shot_table(names.map(name => copy shots.get(name) else fail ListError.no_such_shot(name)))
+}
+
+// Compares a snapshot with another, or with today's list if `to` is none.
+pub fn diff_shots(folder: Path, snapshot: Name, names: [Name], to: Name?) -> Text {
+  store = pager.open_to_read(folder)
+  before = locate(store, snapshot)
+  after = locate(store, to)
+  found = differences.between(load_shots(store, before), load_shots(store, after), names)
+  reports.difference_table(found)
 }
 
 // Makes all of `change`'s edits as one write.

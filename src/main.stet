@@ -32,6 +32,7 @@ type Command =
   | remove(shot: Name)  // remove a shot
   | import_csv(file: cli.File)  // set many shots from a CSV file, as one edit
   | list(shots: List<Name>, ListOptions)  // show these shots, or all of them
+  | diff(snapshot: Name, shots: List<Name>, DiffOptions)  // show what changed since a snapshot
   | snapshot(name: Name, SnapshotOptions)  // keep the shot list as it stands now
   | snapshots  // show the snapshots, and what each costs
   | protect(snapshot: Name)  // refuse edits rather than give up this snapshot
@@ -48,6 +49,10 @@ data ListOptions {
   at: Name?,  // show them as they stood in this snapshot
 }
 
+data DiffOptions {
+  to: Name?,  // compare with this snapshot, and not with today's list
+}
+
 data SnapshotOptions {
   priority: Int = 0,  // snapshots with a lower priority are given up first
   protect: Bool,      // refuse edits rather than give up this snapshot
@@ -57,6 +62,7 @@ Options is cli.Cli { store as "--store DIR", command as "COMMAND" }
 Command is cli.Cli { import_csv as "import" }
 InitOptions is cli.Cli
 ListOptions is cli.Cli { at as "--at SNAPSHOT" }
+DiffOptions is cli.Cli { to as "--to SNAPSHOT" }
 SnapshotOptions is cli.Cli
 
 // Returns the text to print.
@@ -72,6 +78,7 @@ fn run(options: Options) -> Text {
     :remove(name) => commands.edit_shots(folder, (edit shots) => shots.remove(name))
     :import_csv(file) => commands.import_shots(folder, file.path())
     :list(names, list) => commands.list_shots(folder, names, list.at)
+    :diff(snapshot, names, diff) => commands.diff_shots(folder, snapshot, names, diff.to)
     :snapshot(name, snapshot) => commands.change_snapshots(folder, (edit catalog) => {
       catalog.take_snapshot(name, Clock.now(), snapshot.priority, snapshot.protect)
     })

@@ -705,3 +705,123 @@ test "if one file is restored from any earlier day, no shot goes missing without
     }
   })
 }
+
+const no_differences = "0 added, 0 removed, 0 changed\n"
+
+// Between lun and mar, SH010 is changed, SH020 removed and SH030 added. SH040 stays as it is.
+fn init_two_reviews() {
+  for command in [
+    "init",
+    "set SH040",
+    "set SH020",
+    "set SH010 --status layout --frames 48",
+    "snapshot lun",
+    "set SH030",
+    "remove SH020",
+    "set SH010 --status anim --frames 60",
+    "snapshot mar",
+  ] {
+    expect ok(command) == ""
+  }
+}
+
+test "a diff compares a review with today's list, or with any review" with scenarios {
+  with_tool(() => {
+    init_two_reviews()
+    forward = ok("diff lun")
+    expect forward == """
+      shot   change   field   before  after
+      SH010  changed  status  layout  anim
+      SH010  changed  frames  48      60
+      SH020  removed
+      SH030  added
+      1 added, 1 removed, 1 changed
+
+      """
+    _ = ok("remove SH040")
+    expect ok("diff lun --to mar") == forward and ok("diff lun --to lun") == no_differences
+    expect ok("diff mar --to lun") == """
+      shot   change   field   before  after
+      SH010  changed  status  anim    layout
+      SH010  changed  frames  60      48
+      SH020  added
+      SH030  removed
+      1 added, 1 removed, 1 changed
+
+      """
+  })
+}
+
+test "a diff counts each named shot once, and refuses what it can't find" with scenarios {
+  with_tool(() => {
+    init_two_reviews()
+    expect ok("diff lun SH030 SH040 SH020 SH030") == """
+      shot   change   field  before  after
+      SH020  removed
+      SH030  added
+      1 added, 1 removed, 0 changed
+
+      """
+    expect ok("diff lun SH040") == no_differences
+    expect run_command("diff mar SH010 SH020") == failure(1, "there's no shot named SH020")
+    for command in ["diff mer", "diff lun --to mer"] {
+      expect run_command(command) == failure(1, "there's no snapshot named mer")
+    }
+  })
+}
+
+test "fields differ byte for byte, even if they print alike" with scenarios {
+  with_tool(() => {
+    write_file("lun.csv", "shot;artist;note\na;L\u{e9}o;\"x\ny\"\n")
+    write_file("mar.csv", "shot;artist;note\na;Le\u{301}o;x\ty\n")
+    for command in ["init", "import lun.csv", "snapshot lun", "import mar.csv"] { _ = ok(command) }
+    expect ok("diff lun") == """
+      shot  change   field   before  after
+      a     changed  artist  L\u{e9}o     Le\u{301}o
+      a     changed  note    x\u{fffd}y     x\u{fffd}y
+      0 added, 0 removed, 1 changed
+
+      """
+  })
+}
+
+test "a shot that moved page, and was changed back, doesn't differ" with scenarios {
+  with_tool(() => {
+    for command in [
+      "init",
+      "set a --note {"x".repeat(2000)}",
+      "set b --note flou",
+      "snapshot lun",
+      "set b --note {"x".repeat(3000)}",
+      "set b --note flou",
+    ] {
+      _ = ok(command)
+    }
+
+    expect scenarios.read_file_bytes("shots.store/live")?.size == 2 * 4096
+    expect ok("diff lun") == no_differences
+  })
+}
+
+test "a diff is stopped by just what stops a listing of either side" with scenarios {
+  trouble = each("given up", "side", "live", "long live")
+  with_tool(() => {
+    init_full_store()
+    match trouble {
+      "given up" => _ = ok("import change.csv")
+      "long live" => write_file("shots.store/live", (store_files()[0] else []) + [u8(0)])
+      else => damage_file(trouble, :flipped_bit)
+    }
+
+    for review in ["r1", "r2", "r3"] {
+      for (to, at) in [("", ""), ("--to r1", "--at r1"), ("--to r3", "--at r3")] {
+        listings = [run_command("list --at {review}"), run_command("list {at}")]
+        outcome = run_command("diff {review} a {to}")
+        match listings.first_where(listing => listing.exit_code != 0) {
+          some(stopped) => expect outcome == stopped
+          none => expect outcome.exit_code == 0
+        }
+      }
+    }
+  })
+}

@@ -2,6 +2,7 @@
 import time
 import unicode
 import ./catalog { Catalog }
+import ./differences { Difference }
 import ./shot { Shot }
 
 pub fn shot_table(shots: [Shot]) -> Text {
@@ -11,6 +12,44 @@ pub fn shot_table(shots: [Shot]) -> Text {
   }
 
   unicode.format_table(rows, [:left, :left, :left, :right])
+}
+
+// Ends with the line of counts, which stands alone if there are no differences.
+pub fn difference_table(found: [Difference]) -> Text {
+  if found.is_empty() { return difference_counts(found) }
+
+  var rows: List<List<Text>> = [["shot", "change", "field", "before", "after"]]
+  for one in found {
+    if one.before is some(before) and one.after is some(after) {
+      rows.append(changed_rows(before, after))
+    } else {
+      rows.push([one.name, if one.before is none { "added" } else { "removed" }])
+    }
+  }
+
+  unicode.format_table(rows, []) + difference_counts(found)
+}
+
+fn changed_rows(before: Shot, after: Shot) -> List<List<Text>> {
+  fields: [(Str, Text, Text); 4] = [
+    ("status", before.status, after.status),
+    ("artist", before.artist, after.artist),
+    ("frames", "{before.frames}", "{after.frames}"),
+    ("note", before.note, after.note),
+  ]
+
+  var rows = List<List<Text>>()
+  for (field, was, now) in fields {
+    if was != now { rows.push([before.name, "changed", field, was, now]) }
+  }
+
+  rows
+}
+
+pub fn difference_counts(found: [Difference]) -> Text {
+  added = found.count(one => one.before is none)
+  removed = found.count(one => one.after is none)
+  "{added} added, {removed} removed, {found.size - added - removed} changed\n"
 }
 
 pub fn snapshot_table(catalog: Catalog) -> Text {

@@ -116,6 +116,9 @@ pub fn ShotList.shots(self) -> List<Shot> {
   all
 }
 
+// Returns the name of each shot, in no set order.
+pub fn ShotList.names(self) -> List<Text> { @page_of.keys() }
+
 pub fn ShotList.get(self, name: Str) -> read Shot? {
   claim every shot: Shot { (result == shot) == (@has(shot) and shot.name == name) }
 

@@ -1,0 +1,28 @@
+// Compares two shot lists by name, so the page that a shot is on doesn't count.
+import ./shot { Name, Shot }
+import ./shot_list { ListError, ShotList }
+
+// A shot that isn't the same in both lists. It's none in a list that doesn't have it.
+pub data Difference { name: Text, before: Shot?, after: Shot? }
+
+// Compares the shots with these names, or all of them if there are no names. The result is in order
+// of name.
+pub fn between(before: ShotList, after: ShotList, names: [Name]) -> List<Difference> {
+  for name in names {
+    if before.get(name) is none and after.get(name) is none { fail ListError.no_such_shot(name) }
+  }
+
+  var differing = Set<Text>()
+  for name in covered_names(before, after, names) {
+    if before.get(name) != after.get(name) { differing.add(name) }
+  }
+
+  differing.keys()
+    .sorted()
+    .map(name => Difference { name, before: before.get(name), after: after.get(name) })
+}
+
+// A name may be returned more than once.
+fn covered_names(before: ShotList, after: ShotList, names: [Name]) -> List<Text> {
+  if names.is_empty() { before.names() + after.names() } else { names.map(name => copy name) }
+}
