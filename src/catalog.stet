@@ -68,6 +68,8 @@ pub type Refusal =
   | protected(Text)
   | would_shrink(capacity: Size)
   | side_area_full(needed: Int, capacity: Size)
+  | no_room_for_source(source: Text, needed: Int, capacity: Size)
+  | source_outranked(source: Text, rival: Text)
 
 // Where a page is, and the checksum that it must have.
 pub data Location { place: Place, checksum: u32 }
@@ -292,8 +294,9 @@ pub fn Catalog.append(edit self, checksum: u32) {
 }
 
 // Records that these pages are overwritten, given each one's new checksum. If their copies don't
-// fit, it gives up snapshots, or else fails and changes nothing.
-pub fn Catalog.overwrite(edit self, checksums: Map<Size, u32>) -> WritePlan {
+// fit, it gives up snapshots, or else fails and changes nothing. A restore names its `source`,
+// which has to stay.
+pub fn Catalog.overwrite(edit self, checksums: Map<Size, u32>, source: Str? = none) -> WritePlan {
   claim if fails { identical(self, old self) }
   claim if succeeds { is_marked(old @live, @live, checksums, @next_id) }
   claim if succeeds { moves_fill_slots(old self, self, result.moves) }
@@ -333,9 +336,12 @@ pub fn Catalog.overwrite(edit self, checksums: Map<Size, u32>) -> WritePlan {
 
   replaced = checksums.keys().map(page => @copy_of(page))
   versions = @versions_after(checksums)
-  kept = eviction.choose_survivors(@snapshots, versions, @capacity) else {
-    needed = snapshots.space_needed(versions, protected_among(@snapshots))
-    fail Refusal.side_area_full(needed, @capacity)
+  kept = match source {
+    some(name) => @survivors_of_restore(versions, @snapshots[@find(name)])
+    none => eviction.choose_survivors(@snapshots, versions, @capacity) else {
+      needed = snapshots.space_needed(versions, protected_among(@snapshots))
+      fail Refusal.side_area_full(needed, @capacity)
+    }
   }
 
   given_up = @snapshots.filter(snapshot => not kept.has(snapshot))
@@ -363,6 +369,22 @@ pub fn Catalog.overwrite(edit self, checksums: Map<Size, u32>) -> WritePlan {
   proof fewer_snapshots_keep_counts(old self, self)
   proof write_keeps_pages(old self, self, checksums, replaced, moves)
   WritePlan { moves, given_up }
+}
+
+// Makes room as if `source` were protected. If it isn't, that may not cost a higher priority.
+fn Catalog.survivors_of_restore(self, versions: [Readers], source: Snapshot) -> List<Snapshot> {
+  weighed = @snapshots.map(one => one.as_weighed(source))
+  chosen = eviction.choose_survivors(weighed, versions, @capacity) else {
+    needed = snapshots.space_needed(versions, protected_among(weighed))
+    fail Refusal.no_room_for_source(source.name, needed, @capacity)
+  }
+
+  kept = @snapshots.filter(one => chosen.has(one.as_weighed(source)))
+  if @snapshots.first_where(one => one.outranks(source) and not kept.has(one)) is some(rival) {
+    fail Refusal.source_outranked(source.name, rival.name)
+  }
+
+  kept
 }
 
 fn mark_written(edit live: List<LivePage>, checksums: Map<Size, u32>, next_id: Id) {

@@ -20,8 +20,8 @@ fn Rig.snap(edit self, name: Str, priority: Int = 0, is_protected: Bool = false)
 }
 
 // Returns the names of the snapshots that were given up.
-fn Rig.write(edit self, pages: [Size], contents: u32) -> List<Text> {
-  plan = @catalog.overwrite(Map.of(pages, page => (page, contents)))
+fn Rig.write(edit self, pages: [Size], contents: u32, source: Str? = none) -> List<Text> {
+  plan = @catalog.overwrite(Map.of(pages, page => (page, contents)), source)
   for move in plan.moves { @side[move.slot] = @live[move.page] }
   for page in pages { @live[page] = contents }
   plan.given_up.map(snapshot => copy snapshot.name)
@@ -98,6 +98,29 @@ test "a write that a protected snapshot rules out costs no other snapshot" {
   expect rig.catalog == before
 }
 
+test "a restore keeps its source and the source's twins, for that write only" {
+  var rig = Rig(1, 1)
+  rig.snap("twin", priority: -1)
+  rig.snap("source")
+  _ = rig.write([0], 7)
+  rig.snap("newer")
+  expect rig.write([0], 8, "source") == ["newer"]
+  rig.snap("newest")
+  expect rig.write([0], 9) == ["twin", "source"]
+}
+
+test "only a protected source is kept at the cost of a higher priority" {
+  var rig = Rig(1, 1)
+  rig.snap("source")
+  _ = rig.write([0], 7)
+  rig.snap("valued", priority: 1)
+  before = copy rig.catalog
+  expect rig.write([0], 8, "source") fails Refusal.source_outranked("source", "valued")
+  expect rig.catalog == before
+  rig.catalog.set_protection("source", true)
+  expect rig.write([0], 8, "source") == ["valued"]
+}
+
 test "two snapshots can't have the same name" {
   var rig = Rig(1, 1)
   rig.snap("a")
@@ -142,6 +165,7 @@ type Few = Size where it <= 3
 type Step =
   | snap(priority: Few, is_protected: Bool)
   | write(Few, Few)
+  | restore(source: Few, Few, Few)
   | append
   | drop(Few)
   | protect(Few, Bool)
@@ -216,6 +240,37 @@ fn check_write(edit rig: Rig, edit model: List<WholeSnapshot>, pages: [Size], co
   }
 }
 
+// `at` is the position of the source.
+fn check_restore(
+  edit rig: Rig,
+  edit model: List<WholeSnapshot>,
+  at: Int,
+  pages: [Size],
+  contents: u32,
+) {
+  var after = copy rig.live, as_if = copy model
+  for page in pages { after[page] = contents }
+  as_if[at].is_protected = true
+  (source, capacity) = (model[at], rig.catalog.capacity)
+  needed = model_space(as_if.filter(one => one.is_protected), after)
+  if needed > capacity {
+    expect rig.write(pages, contents, source.name) fails Refusal.no_room_for_source(_, _, _)
+    return
+  }
+
+  kept = model_survivors(as_if, after, capacity)
+  victims = as_if.filter(one => not kept.has(one))
+  if not source.is_protected and victims.any(one => one.priority > source.priority) {
+    expect rig.write(pages, contents, source.name) fails Refusal.source_outranked(_, _)
+    return
+  }
+
+  expect rig.write(pages, contents, source.name) == victims.map(one => copy one.name)
+  expect not victims.any(one => one.pages == source.pages)
+  model.retain(one => not victims.has(one))
+  expect rig.catalog.snapshots.map(one => one.is_protected) == model.map(one => one.is_protected)
+}
+
 test "the catalog agrees with keeping every snapshot whole" (capacity: Few, steps: List<Step>) {
   var rig = Rig(capacity, 2), model = List<WholeSnapshot>()
   for number, step in steps {
@@ -227,6 +282,9 @@ test "the catalog agrees with keeping every snapshot whole" (capacity: Few, step
       }
       :write(a, b) =>
         check_write(edit rig, edit model, [a % rig.live.size, b % rig.live.size], contents)
+      :restore(at, a, b) => if at < model.size {
+        check_restore(edit rig, edit model, at, [a % rig.live.size, b % rig.live.size], contents)
+      }
       :append => rig.append(contents)
       :drop(at) => if at < model.size and not model[at].is_protected {
         before = model_space(model, rig.live)
@@ -274,6 +332,27 @@ test "among equal priorities, the victims are those that whole snapshots would g
 
       pages = [Size(0), 1, 2].filter(page => ((mask >> page) & 1) == 1)
       check_write(edit rig, edit model, pages, u32(review + 100))
+    }
+  }
+}
+
+test "after any small history, a restore costs what whole snapshots say that it should" {
+  capacity = each(Size(2), Size(3), Size(4))
+  priorities = each([0, 0, 0], [1, 0, 1], [0, 2, 1])
+  protected = each(0..=3)
+  source = each(0..3)
+  for history in 0..512 {
+    var rig = Rig(capacity, 3), model = List<WholeSnapshot>()
+    for review, mask in [history % 8, history / 8 % 8, history / 64] {
+      (priority, is_protected) = (priorities[review], review == protected)
+      rig.snap("s{review}", priority, is_protected)
+      model.push(WholeSnapshot { name: "s{review}", pages: rig.live, priority, is_protected })
+      pages = [Size(0), 1, 2].filter(page => ((mask >> page) & 1) == 1)
+      if review < 2 {
+        check_write(edit rig, edit model, pages, u32(review + 100))
+      } else {
+        check_restore(edit rig, edit model, source % model.size, pages, u32(review + 100))
+      }
     }
   }
 }

@@ -16,6 +16,13 @@ fn damaged(part: Str) -> Failure {
   Failure { exit_code: file_trouble, message: "{part} is damaged" }
 }
 
+fn refuse_restore(reason: Str) -> Failure {
+  Failure {
+    exit_code: no_room,
+    message: "the restore is refused: {reason}. Grow the side area with `shots grow`",
+  }
+}
+
 pub fn of_refusal(refusal: Refusal) -> Failure {
   match refusal {
     :name_taken(name) => refuse("there's already a snapshot named {name}")
@@ -29,6 +36,12 @@ pub fn of_refusal(refusal: Refusal) -> Failure {
         + "{needed.with_noun("page", "pages")}, and the side area holds {capacity}. "
         + "Grow it, or unprotect a snapshot",
     }
+    :no_room_for_source(source, needed, capacity) => refuse_restore(
+      "{source} and any protected snapshots would need {needed.with_noun("page", "pages")}, "
+        + "and the side area holds {capacity}"
+    )
+    :source_outranked(source, rival) =>
+      refuse_restore("keeping {source} would cost {rival}, which has a higher priority")
   }
 }
 
