@@ -49,7 +49,20 @@ pub fn edit_shots<E>(folder: Path, change: fn(edit ShotList) fails E) -> Text {
   var store = pager.open_to_write(folder)
   var shots = load_shots(store, store.locate_live())
   change(edit shots)
-  given_up = store.write(shots.changes())
+  save(edit store, shots, none)
+}
+
+// Restores the shots with these names, or all of them if there are no names, as one write.
+pub fn restore_shots(folder: Path, source: Name, names: [Name]) -> Text {
+  var store = pager.open_to_write(folder)
+  reviewed = load_shots(store, locate(store, source))
+  var shots = load_shots(store, store.locate_live())
+  restored = differences.restore(edit shots, reviewed, names)
+  reports.difference_counts(restored) + save(edit store, shots, source)
+}
+
+fn save(edit store: Pager, shots: ShotList, source: Str?) -> Text {
+  given_up = store.write(shots.changes(), source)
 
   // The edit is committed by now, so this failure isn't the command's.
   store.checkpoint() catch e {

@@ -1,4 +1,5 @@
-// Compares two shot lists by name, so the page that a shot is on doesn't count.
+// Finds and undoes the differences between two shot lists. The page that a shot is on doesn't
+// count.
 import ./shot { Name, Shot }
 import ./shot_list { ListError, ShotList }
 
@@ -20,6 +21,22 @@ pub fn between(before: ShotList, after: ShotList, names: [Name]) -> List<Differe
   differing.keys()
     .sorted()
     .map(name => Difference { name, before: before.get(name), after: after.get(name) })
+}
+
+// Makes the shots with these names, or all of them, as they are in `source`. Returns what changed.
+pub fn restore(edit shots: ShotList, source: ShotList, names: [Name]) -> List<Difference> {
+  found = between(shots, source, names)
+
+  // Removals come first, so that the other shots can use their room.
+  for one in found {
+    if one.after is none { shots.remove(one.name) }
+  }
+
+  for one in found {
+    if one.after is some(shot) { shots.put(shot) }
+  }
+
+  found
 }
 
 // A name may be returned more than once.

@@ -33,6 +33,7 @@ type Command =
   | import_csv(file: cli.File)  // set many shots from a CSV file, as one edit
   | list(shots: List<Name>, ListOptions)  // show these shots, or all of them
   | diff(snapshot: Name, shots: List<Name>, DiffOptions)  // show what changed since a snapshot
+  | restore(RestoreOptions)  // put shots back as they stood in a snapshot, as one edit
   | snapshot(name: Name, SnapshotOptions)  // keep the shot list as it stands now
   | snapshots  // show the snapshots, and what each costs
   | protect(snapshot: Name)  // refuse edits rather than give up this snapshot
@@ -53,6 +54,12 @@ data DiffOptions {
   to: Name?,  // compare with this snapshot, and not with today's list
 }
 
+data RestoreOptions {
+  source: Name,
+  shots: List<Name>,
+  all: Bool,  // put the whole list back
+} where all == shots.is_empty(), "name some shots or give --all, but not both"
+
 data SnapshotOptions {
   priority: Int = 0,  // snapshots with a lower priority are given up first
   protect: Bool,      // refuse edits rather than give up this snapshot
@@ -63,6 +70,7 @@ Command is cli.Cli { import_csv as "import" }
 InitOptions is cli.Cli
 ListOptions is cli.Cli { at as "--at SNAPSHOT" }
 DiffOptions is cli.Cli { to as "--to SNAPSHOT" }
+RestoreOptions is cli.Cli { source as "SNAPSHOT", shots as "SHOTS" }
 SnapshotOptions is cli.Cli
 
 // Returns the text to print.
@@ -79,6 +87,7 @@ fn run(options: Options) -> Text {
     :import_csv(file) => commands.import_shots(folder, file.path())
     :list(names, list) => commands.list_shots(folder, names, list.at)
     :diff(snapshot, names, diff) => commands.diff_shots(folder, snapshot, names, diff.to)
+    :restore(restore) => commands.restore_shots(folder, restore.source, restore.shots)
     :snapshot(name, snapshot) => commands.change_snapshots(folder, (edit catalog) => {
       catalog.take_snapshot(name, Clock.now(), snapshot.priority, snapshot.protect)
     })

@@ -678,7 +678,7 @@ fn expect_right_or_refused(listing: Str) {
   expect ok("list") == listing
 }
 
-fn restore(name: Str, contents: List<u8>?) {
+fn restore_file(name: Str, contents: List<u8>?) {
   write_file("shots.store/{name}", contents else panic("the store had it"))
 }
 
@@ -697,7 +697,7 @@ test "if one file is restored from any earlier day, no shot goes missing without
     for backup in backups {
       for stale in file_names {
         for at, name in file_names {
-          restore(name, if name == stale { backup[at] } else { today[at] })
+          restore_file(name, if name == stale { backup[at] } else { today[at] })
         }
 
         expect_right_or_refused(listing)
@@ -823,5 +823,150 @@ test "a diff is stopped by just what stops a listing of either side" with scenar
         }
       }
     }
+  })
+}
+
+test "a restore puts back the shots that it names, or all of them" with scenarios {
+  with_tool(() => {
+    init_two_reviews()
+    reviews = (ok("list --at lun"), ok("list --at mar"))
+    expect ok("restore lun SH020") == "1 added, 0 removed, 0 changed\n"
+    expect rows_of("diff mar").size == 2 and rows_of("diff mar")[0] == ["SH020", "added"]
+    expect ok("restore lun --all") == "0 added, 1 removed, 1 changed\n"
+    expect ok("list") == reviews.0 and (ok("list --at lun"), ok("list --at mar")) == reviews
+
+    // Shots that already match aren't written, so this parts no twins.
+    before = store_files()
+    expect ok("restore lun --all") == no_differences and store_files() == before
+  })
+}
+
+test "a restore removes first, and then sets shots in order of name" with scenarios {
+  with_tool(() => {
+    note = "x".repeat(2000)
+    for command in [
+      "init",
+      "set b --note {note}",
+      "set a --note {note}",
+      "snapshot lun",
+      "remove a",
+      "remove b",
+      "set y --note {note}",
+      "set z --note {note}",
+    ] {
+      for store in ["shots.store", "by-hand"] { _ = ok("--store {store} {command}") }
+    }
+
+    _ = ok("restore lun z y b a")
+    for command in ["remove y", "remove z", "set a --note {note}", "set b --note {note}"] {
+      _ = ok("--store by-hand {command}")
+    }
+
+    expect scenarios.read_file_bytes("shots.store/live")
+      == scenarios.read_file_bytes("by-hand/live")
+  })
+}
+
+// Fills a side area of one page for lun, so that the next edit has to give up lun or mar.
+fn init_wrong_import() {
+  header = "shot;status;artist;frames;note\n"
+  write_file(
+    "lun.csv",
+    header + "SH020;layout;Léo;96;à revoir\nSH010;layout;Chloé;48;\nSH040;ok;Léo;12;\n",
+  )
+  write_file(
+    "mar.csv",
+    header + "SH030;layout;;24;\nSH020;layout;Inès;96;\nSH010;anim;Chloé;120;\n",
+  )
+  for command in [
+    "init --side-pages 1",
+    "import lun.csv",
+    "snapshot lun",
+    "import mar.csv",
+    "snapshot mar",
+  ] {
+    expect ok(command) == ""
+  }
+}
+
+test "a restore gives up another review, where an edit would give up its source" with scenarios {
+  with_tool(() => {
+    init_wrong_import()
+    expect ok("restore lun SH030 SH010 SH040 SH010")
+      == "0 added, 1 removed, 1 changed\ngave up mar to make room\n"
+    expect ok("diff lun") == """
+      shot   change   field   before    after
+      SH020  changed  artist  Léo       Inès
+      SH020  changed  note    à revoir
+      0 added, 0 removed, 1 changed
+
+      """
+    expect run_command("restore mar --all") == run_command("list --at mar")
+  })
+}
+
+fn expect_refused(command: Str, exit_code: Int, message: Str) {
+  before = store_files()
+  expect run_command(command) == failure(exit_code, message) and store_files() == before
+}
+
+test "a restore is refused rather than cost a protected review or a higher priority"
+    with scenarios {
+  (setting, reason) = each(
+    (
+      "protect mar",
+      "lun and any protected snapshots would need 2 pages, and the side area holds 1",
+    ),
+    ("priority mar 1", "keeping lun would cost mar, which has a higher priority"),
+  )
+  with_tool(() => {
+    init_wrong_import()
+    _ = ok(setting)
+    expect_refused(
+      "restore lun --all",
+      4,
+      "the restore is refused: {reason}. Grow the side area with `shots grow`",
+    )
+    _ = ok("grow 2")
+    expect ok("restore lun --all") == "0 added, 1 removed, 2 changed\n"
+  })
+}
+
+test "a restore needs a known source, and either known shots or --all" with scenarios {
+  with_tool(() => {
+    init_two_reviews()
+    for command in ["restore lun", "restore lun SH010 --all", "restore --all"] {
+      expect run_command(command).exit_code == 2
+    }
+
+    expect_refused("restore mer --all", 1, "there's no snapshot named mer")
+    expect_refused("restore lun SH010 SH050", 1, "there's no shot named SH050")
+  })
+}
+
+test "damage on either side stops a restore, even of a shot on a sound page" with scenarios {
+  (file, place) = each(("side", "slot 1"), ("live", "page 2"))
+  with_tool(() => {
+    init_full_store()
+    damage_file(file, :flipped_bit)
+    expect_refused("restore r1 a", 3, "{place} of the {file} file is damaged")
+  })
+}
+
+const wrong_import_reads: List<Text> = ["list", "list --at lun", "list --at mar", "snapshots"]
+
+test "whatever fails, a restore happens whole or not at all" with scenarios {
+  with_tool(() => {
+    init_wrong_import()
+    check_all_or_nothing("restore lun --all", reads: wrong_import_reads)
+  })
+}
+
+test "no command comes between the reads of a diff, or a restore's and its write" with scenarios {
+  command = each("restore lun --all", "diff lun")
+  rival = each("set SH040 --frames 1", "drop lun", "protect mar", "restore mar --all")
+  with_tool(() => {
+    init_wrong_import()
+    check_concurrent(command, rival, reads: wrong_import_reads)
   })
 }

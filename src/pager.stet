@@ -176,8 +176,8 @@ pub fn Pager.change_snapshots<T: Owned, E>(edit self, change: fn(edit Catalog) -
 }
 
 // Commits the changes, and returns the snapshots that were given up for them. Follow it with
-// `checkpoint`.
-pub fn Pager.write(edit self, take changes: Changes) -> List<Snapshot> {
+// `checkpoint`. A restore names its `source`, which has to stay.
+pub fn Pager.write(edit self, take changes: Changes, source: Str? = none) -> List<Snapshot> {
   // The edit is in one commit, which has precisely its pages. One that's refused commits nothing.
   claim if succeeds {
     commit_record.has_edit(
@@ -206,7 +206,7 @@ pub fn Pager.write(edit self, take changes: Changes) -> List<Snapshot> {
   }
 
   checksums = checksums_of(changes.overwritten)
-  plan = record.catalog.overwrite(checksums)
+  plan = record.catalog.overwrite(checksums, source)
   record.side.pages = @read_originals(plan.moves)
   record.live.pages = take changes.overwritten
   proof commit_record.overwriting_is_safe(@record, record, checksums, plan.moves)

@@ -136,9 +136,12 @@ pub fn ShotList.set(edit self, change: Edit) {
   claim if fails { size_of(wanted) > max_shot_size }
   claim if fails or (old self).has(wanted) { identical(self, old self) }
 
-  before = copy @get(change.name)
-  shot = (before else Shot { name: change.name }).edited(change.fields)
-  if before == shot { return }
+  @put((@get(change.name) else Shot { name: change.name }).edited(change.fields))
+}
+
+// Adds a shot, in place of any that has its name.
+pub fn ShotList.put(edit self, take shot: Shot) {
+  if @get(shot.name) == shot { return }
   size = size_of(shot)
   if size > max_shot_size { fail ListError.too_large(shot.name) }
 
