@@ -42,23 +42,33 @@ pub fn diff_shots(folder: Path, snapshot: Name, names: [Name], to: Name?) -> Tex
 }
 
 // Makes all of `change`'s edits as one write.
-pub fn edit_shots<E>(folder: Path, change: fn(edit ShotList) fails E) -> Text {
+pub fn edit_shots<E>(folder: Path, is_dry_run: Bool, change: fn(edit ShotList) fails E) -> Text {
   claim Pager.write.calls.size <= 1 except [change]
-  claim if succeeds { Pager.write returned _ }
+  claim if succeeds and not is_dry_run { Pager.write returned _ }
 
   var store = pager.open_to_write(folder)
   var shots = load_shots(store, store.locate_live())
   change(edit shots)
+  if is_dry_run { return preview(store, shots, none) }
   save(edit store, shots, none)
 }
 
 // Restores the shots with these names, or all of them if there are no names, as one write.
-pub fn restore_shots(folder: Path, source: Name, names: [Name]) -> Text {
+pub fn restore_shots(folder: Path, is_dry_run: Bool, source: Name, names: [Name]) -> Text {
   var store = pager.open_to_write(folder)
   reviewed = load_shots(store, locate(store, source))
   var shots = load_shots(store, store.locate_live())
   restored = differences.restore(edit shots, reviewed, names)
+  if is_dry_run { return preview(store, shots, source) }
   reports.difference_counts(restored) + save(edit store, shots, source)
+}
+
+// Says what `save` would change, and what that would cost.
+fn preview(store: Pager, shots: ShotList, source: Str?) -> Text {
+  given_up = store.would_give_up(shots.changes(), source)
+  found = differences.between(load_shots(store, store.locate_live()), shots, [])
+  reports.difference_table(found)
+    + given_up.map(snapshot => "would give up {snapshot.name} to make room\n").join("")
 }
 
 fn save(edit store: Pager, shots: ShotList, source: Str?) -> Text {
@@ -72,9 +82,9 @@ fn save(edit store: Pager, shots: ShotList, source: Str?) -> Text {
   given_up.map(snapshot => "gave up {snapshot.name} to make room\n").join("")
 }
 
-pub fn import_shots(folder: Path, file: Path) -> Text {
+pub fn import_shots(folder: Path, is_dry_run: Bool, file: Path) -> Text {
   edits = spreadsheet.read_edits(io.read_text(file))
-  edit_shots(folder, (edit shots) => for change in edits { shots.set(change) })
+  edit_shots(folder, is_dry_run, (edit shots) => for change in edits { shots.set(change) })
 }
 
 pub fn list_snapshots(folder: Path) -> Text {

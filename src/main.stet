@@ -28,12 +28,12 @@ data Options {
 
 type Command =
   | init(InitOptions)  // make an empty store
-  | set(shot: Name, Fields)  // add a shot, or change some of its fields
-  | remove(shot: Name)  // remove a shot
-  | import_csv(file: cli.File)  // set many shots from a CSV file, as one edit
+  | set(shot: Name, Fields, EditOptions)  // add a shot, or change some of its fields
+  | remove(shot: Name, EditOptions)  // remove a shot
+  | import_csv(file: cli.File, EditOptions)  // set many shots from a CSV file, as one edit
   | list(shots: List<Name>, ListOptions)  // show these shots, or all of them
   | diff(snapshot: Name, shots: List<Name>, DiffOptions)  // show what changed since a snapshot
-  | restore(RestoreOptions)  // put shots back as they stood in a snapshot, as one edit
+  | restore(RestoreOptions, EditOptions)  // put shots back as they stood in a snapshot
   | snapshot(name: Name, SnapshotOptions)  // keep the shot list as it stands now
   | snapshots  // show the snapshots, and what each costs
   | protect(snapshot: Name)  // refuse edits rather than give up this snapshot
@@ -44,6 +44,10 @@ type Command =
 
 data InitOptions {
   side_pages: Size = 256,  // how many pages of 4 KiB the side area may hold
+}
+
+data EditOptions {
+  dry_run: Bool,  // only show what would change, and which snapshots would be given up
 }
 
 data ListOptions {
@@ -68,6 +72,7 @@ data SnapshotOptions {
 Options is cli.Cli { store as "--store DIR", command as "COMMAND" }
 Command is cli.Cli { import_csv as "import" }
 InitOptions is cli.Cli
+EditOptions is cli.Cli
 ListOptions is cli.Cli { at as "--at SNAPSHOT" }
 DiffOptions is cli.Cli { to as "--to SNAPSHOT" }
 RestoreOptions is cli.Cli { source as "SNAPSHOT", shots as "SHOTS" }
@@ -81,13 +86,15 @@ fn run(options: Options) -> Text {
       pager.create(folder, init.side_pages)
       ""
     }
-    :set(name, fields) =>
-      commands.edit_shots(folder, (edit shots) => shots.set(Edit { name, fields }))
-    :remove(name) => commands.edit_shots(folder, (edit shots) => shots.remove(name))
-    :import_csv(file) => commands.import_shots(folder, file.path())
+    :set(name, fields, mode) =>
+      commands.edit_shots(folder, mode.dry_run, (edit shots) => shots.set(Edit { name, fields }))
+    :remove(name, mode) =>
+      commands.edit_shots(folder, mode.dry_run, (edit shots) => shots.remove(name))
+    :import_csv(file, mode) => commands.import_shots(folder, mode.dry_run, file.path())
     :list(names, list) => commands.list_shots(folder, names, list.at)
     :diff(snapshot, names, diff) => commands.diff_shots(folder, snapshot, names, diff.to)
-    :restore(restore) => commands.restore_shots(folder, restore.source, restore.shots)
+    :restore(restore, mode) =>
+      commands.restore_shots(folder, mode.dry_run, restore.source, restore.shots)
     :snapshot(name, snapshot) => commands.change_snapshots(folder, (edit catalog) => {
       catalog.take_snapshot(name, Clock.now(), snapshot.priority, snapshot.protect)
     })

@@ -892,6 +892,17 @@ fn init_wrong_import() {
 test "a restore gives up another review, where an edit would give up its source" with scenarios {
   with_tool(() => {
     init_wrong_import()
+    expect ok("restore lun --all --dry-run") == """
+      shot   change   field   before  after
+      SH010  changed  status  anim    layout
+      SH010  changed  frames  120     48
+      SH020  changed  artist  Inès    Léo
+      SH020  changed  note            à revoir
+      SH030  removed
+      0 added, 1 removed, 2 changed
+      would give up mar to make room
+
+      """
     expect ok("restore lun SH030 SH010 SH040 SH010")
       == "0 added, 1 removed, 1 changed\ngave up mar to make room\n"
     expect ok("diff lun") == """
@@ -905,9 +916,13 @@ test "a restore gives up another review, where an edit would give up its source"
   })
 }
 
+// Checks that an edit and its dry run are refused alike, and change nothing.
 fn expect_refused(command: Str, exit_code: Int, message: Str) {
   before = store_files()
-  expect run_command(command) == failure(exit_code, message) and store_files() == before
+  for flag in ["--dry-run", ""] {
+    expect run_command("{command} {flag}") == failure(exit_code, message)
+    expect store_files() == before
+  }
 }
 
 test "a restore is refused rather than cost a protected review or a higher priority"
@@ -968,5 +983,79 @@ test "no command comes between the reads of a diff, or a restore's and its write
   with_tool(() => {
     init_wrong_import()
     check_concurrent(command, rival, reads: wrong_import_reads)
+  })
+}
+
+test "a dry run names the changes and the lost reviews of the edit that follows" with scenarios {
+  (command, lost) = each(
+    ("set a --frames 9", "ven sam"),
+    ("remove b", "ven sam"),
+    ("import new.csv", "ven sam"),
+    ("set d --note {"x".repeat(2000)}", ""),
+    ("set a --frames 0", ""),
+  )
+  with_tool(() => {
+    write_file("new.csv", "shot;frames\nz;1\na;2\nb;0\n")
+    init_three_pages(0)
+    for name in ["ven", "sam"] { _ = ok("snapshot {name}") }
+    _ = rehearse("shots.store", "grow 3")
+    _ = ok("--store rehearsal {command}")
+
+    before = store_files()
+    expect ok("{command} --dry-run")
+      == ok("--store rehearsal diff ven")
+        + lost.words().map(name => "would give up {name} to make room\n").join("")
+    expect store_files() == before
+    expect ok(command) == lost.words().map(name => "gave up {name} to make room\n").join("")
+  })
+}
+
+test "a dry run is refused as its edit would be" with scenarios {
+  with_tool(() => {
+    init_three_pages(0)
+    _ = ok("snapshot signed --protect")
+    write_file("twice.csv", "shot;frames\na;1\na;0\n")
+    expect_refused("import twice.csv", 1, "line 3: a is listed twice")
+    expect_refused("remove z", 1, "there's no shot named z")
+    expect_refused(
+      "set a --note {"x".repeat(4096)}",
+      1,
+      "a would take over 4094 bytes, and not fit in a page",
+    )
+    expect_refused(
+      "remove a",
+      4,
+      "the edit is refused: protected snapshots would need 1 page, and the side area holds 0. "
+        + "Grow it, or unprotect a snapshot",
+    )
+    damage_file("live", :flipped_bit)
+    expect_refused("set a", 3, "page 2 of the live file is damaged")
+  })
+}
+
+test "a dry run or a refusal sees an edit that waits to be put in place, and leaves it waiting"
+    with scenarios {
+  with_tool(() => {
+    init_full_store()
+    simulate(replay: "error(Disk.sync_yielding, 5, failed(other))", () => {
+      expect run_command("import change.csv").stderr.contains("the edit is saved")
+    })
+
+    _ = ok("snapshot r4 --priority 1")
+    before = store_files()
+    expect ok("remove d --dry-run") == """
+      shot  change   field  before  after
+      d     removed
+      0 added, 1 removed, 0 changed
+      would give up r4 to make room
+
+      """
+    expect ok("set d --dry-run") == no_differences
+
+    // The two slots are r2's, and both later reviews would need a copy of b's page.
+    expect ok("restore r2 --all --dry-run")
+      .ends_with("2 changed\nwould give up r3 to make room\nwould give up r4 to make room\n")
+    expect run_command("restore r3 --all").exit_code == 4
+    expect store_files() == before
   })
 }

@@ -33,6 +33,8 @@ pub type Pager {
 
 pub data Changes { overwritten: Map<Size, Page> = Map(), appended: List<Page> = [] }
 
+fn Changes.is_empty(self) -> Bool { @overwritten.is_empty() and @appended.is_empty() }
+
 // `capacity` is how many pages the side area may hold.
 pub fn create(path: Path, capacity: Size) {
   // It never replaces a store's catalog, or writes a page.
@@ -196,8 +198,10 @@ pub fn Pager.write(edit self, take changes: Changes, source: Str? = none) -> Lis
       or (old changes.overwritten.is_empty() and old changes.appended.is_empty())
   }
 
-  @checkpoint()
-  if changes.overwritten.is_empty() and changes.appended.is_empty() { return [] }
+  if changes.is_empty() {
+    @checkpoint()
+    return []
+  }
 
   var record = CommitRecord {
     catalog: @record.catalog,
@@ -207,6 +211,9 @@ pub fn Pager.write(edit self, take changes: Changes, source: Str? = none) -> Lis
 
   checksums = checksums_of(changes.overwritten)
   plan = record.catalog.overwrite(checksums, source)
+
+  // This comes after any refusal, which then touches no file, and is the one that a dry run gives.
+  @checkpoint()
   record.side.pages = @read_originals(plan.moves)
   record.live.pages = take changes.overwritten
   proof commit_record.overwriting_is_safe(@record, record, checksums, plan.moves)
@@ -217,6 +224,13 @@ pub fn Pager.write(edit self, take changes: Changes, source: Str? = none) -> Lis
 
   @commit(record)
   plan.given_up
+}
+
+// Returns the snapshots that `write` would give up, or fails with its refusal.
+pub fn Pager.would_give_up(self, changes: Changes, source: Str?) -> List<Snapshot> {
+  if changes.is_empty() { return [] }
+  var trial = copy @record.catalog
+  trial.overwrite(checksums_of(changes.overwritten), source).given_up
 }
 
 fn checksums_of(pages: Map<Size, Page>) -> Map<Size, u32> {
