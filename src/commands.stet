@@ -2,8 +2,8 @@
 // then, so that a slow reader of the output holds nobody up.
 import io
 import ./catalog { Catalog, Location }
-import ./differences
-import ./pager { Pager }
+import ./differences { Difference }
+import ./pager { Changes, Pager }
 import ./reports
 import ./shot { Name }
 import ./shot_list { ListError, ShotList }
@@ -49,8 +49,13 @@ pub fn edit_shots<E>(folder: Path, is_dry_run: Bool, change: fn(edit ShotList) f
   var store = pager.open_to_write(folder)
   var shots = load_shots(store, store.locate_live())
   change(edit shots)
-  if is_dry_run { return preview(store, shots, none) }
-  save(edit store, shots, none)
+  changes = shots.changes()
+  if is_dry_run {
+    today = load_shots(store, store.locate_live())
+    return preview(store, changes, none, differences.between(today, shots, []))
+  }
+
+  save(edit store, changes, none)
 }
 
 // Restores the shots with these names, or all of them if there are no names, as one write.
@@ -59,20 +64,20 @@ pub fn restore_shots(folder: Path, is_dry_run: Bool, source: Name, names: [Name]
   reviewed = load_shots(store, locate(store, source))
   var shots = load_shots(store, store.locate_live())
   restored = differences.restore(edit shots, reviewed, names)
-  if is_dry_run { return preview(store, shots, source) }
-  reports.difference_counts(restored) + save(edit store, shots, source)
+  changes = shots.changes()
+  if is_dry_run { return preview(store, changes, source, restored) }
+  reports.difference_counts(restored) + save(edit store, changes, source)
 }
 
 // Says what `save` would change, and what that would cost.
-fn preview(store: Pager, shots: ShotList, source: Str?) -> Text {
-  given_up = store.would_give_up(shots.changes(), source)
-  found = differences.between(load_shots(store, store.locate_live()), shots, [])
+fn preview(store: Pager, changes: Changes, source: Str?, found: [Difference]) -> Text {
+  given_up = store.would_give_up(changes, source)
   reports.difference_table(found)
     + given_up.map(snapshot => "would give up {snapshot.name} to make room\n").join("")
 }
 
-fn save(edit store: Pager, shots: ShotList, source: Str?) -> Text {
-  given_up = store.write(shots.changes(), source)
+fn save(edit store: Pager, take changes: Changes, source: Str?) -> Text {
+  given_up = store.write(changes, source)
 
   // The edit is committed by now, so this failure isn't the command's.
   store.checkpoint() catch e {

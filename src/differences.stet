@@ -13,14 +13,15 @@ pub fn between(before: ShotList, after: ShotList, names: [Name]) -> List<Differe
     if before.get(name) is none and after.get(name) is none { fail ListError.no_such_shot(name) }
   }
 
-  var differing = Set<Text>()
+  var found = List<Difference>()
   for name in covered_names(before, after, names) {
-    if before.get(name) != after.get(name) { differing.add(name) }
+    was = before.get(name)
+    now = after.get(name)
+    if was != now { found.push(Difference { name, before: was, after: now }) }
   }
 
-  differing.keys()
-    .sorted()
-    .map(name => Difference { name, before: before.get(name), after: after.get(name) })
+  found.sort_by(one => one.name[..])
+  found
 }
 
 // Makes the shots with these names, or all of them, as they are in `source`. Returns what changed.
@@ -39,7 +40,8 @@ pub fn restore(edit shots: ShotList, source: ShotList, names: [Name]) -> List<Di
   found
 }
 
-// A name may be returned more than once.
-fn covered_names(before: ShotList, after: ShotList, names: [Name]) -> List<Text> {
-  if names.is_empty() { before.names() + after.names() } else { names.map(name => copy name) }
+fn covered_names(before: ShotList, after: ShotList, names: [Name]) -> Set<Text> {
+  Set.of(
+    if names.is_empty() { before.names() + after.names() } else { names.map(name => copy name) }
+  )
 }
