@@ -304,7 +304,10 @@ pub fn Catalog.overwrite(edit self, checksums: Map<Size, u32>, source: Str? = no
 
   // It's refused exactly when the protected snapshots don't fit, and gives up no other for nothing.
   spec wanted = (old self).versions_after(checksums)
-  claim fails == (snapshots.space(wanted, protected_among(old @snapshots)) > @capacity)
+  claim if source is none {
+    fails == (snapshots.space(wanted, protected_among(old @snapshots)) > @capacity)
+  }
+
   claim if succeeds {
     every snapshot in old @snapshots {
       result.given_up.has(snapshot) != @snapshots.has(snapshot)
@@ -314,8 +317,23 @@ pub fn Catalog.overwrite(edit self, checksums: Map<Size, u32>, source: Str? = no
   }
 
   // Those that go are chosen by priority, then by the space that they'd really free, then by age.
-  claim if succeeds {
+  claim if succeeds and source is none {
     @snapshots == eviction.planned_survivors(wanted, old @snapshots, @capacity)
+  }
+
+  // A restore chooses as if its source were protected, and has its own grounds for a refusal.
+  claim if source is some(name) and (old self).find(name) returns at {
+    restored = (old @snapshots)[at]
+    fails == refuses_restore(wanted, old @snapshots, restored, @capacity)
+      and (fails or @snapshots == kept_by_restore(wanted, old @snapshots, restored, @capacity))
+  }
+
+  // The source stays as it was, and unless it's protected, so does every higher priority.
+  claim if succeeds and source is some(name) {
+    restored = (old @snapshots)[(old self).find(name)]
+    @snapshots.has(restored) and every lost in result.given_up {
+      restored.is_protected or lost.priority <= restored.priority
+    }
   }
 
   // A snapshot is never given up while its twin is kept, whatever their priorities and protection.
@@ -373,17 +391,53 @@ pub fn Catalog.overwrite(edit self, checksums: Map<Size, u32>, source: Str? = no
 
 // Makes room as if `source` were protected. If it isn't, that may not cost a higher priority.
 fn Catalog.survivors_of_restore(self, versions: [Readers], source: Snapshot) -> List<Snapshot> {
+  proved require @snapshots.has(source)
+  claim fails == refuses_restore(versions, @snapshots, source, @capacity)
+  claim if succeeds {
+    result == kept_by_restore(versions, @snapshots, source, @capacity)
+  }
+
+  claim if succeeds {
+    in_order(result) and snapshots.space(versions, result) <= @capacity
+  }
+
+  claim if succeeds {
+    result.has(source) and every one in result { @snapshots.has(one) }
+  }
+
+  claim if succeeds {
+    every one in @snapshots {
+      result.has(one)
+        or (not one.is_protected
+          and not one.outranks(source)
+          and eviction.space_to_spare(versions, result, one) > @capacity
+          and every other in result { not are_twins(versions, one, other) })
+    }
+  }
+
   weighed = @snapshots.map(one => one.as_weighed(source))
+  proof source_is_weighed_as_protected(versions, @snapshots, source, protected_among(weighed))
   chosen = eviction.choose_survivors(weighed, versions, @capacity) else {
     needed = snapshots.space_needed(versions, protected_among(weighed))
     fail Refusal.no_room_for_source(source.name, needed, @capacity)
   }
 
   kept = @snapshots.filter(one => chosen.has(one.as_weighed(source)))
+  proof restore_keeps_the_chosen(versions, @snapshots, source, chosen)
+  prove kept == kept_by_restore(versions, @snapshots, source, @capacity)
+  prove space_with_source(versions, @snapshots, source) <= @capacity
+  prove every one in @snapshots {
+    kept.has(one)
+      or (not one.is_protected
+        and one.id != source.id
+        and eviction.space_to_spare(versions, chosen, one) > @capacity)
+  }
+
   if @snapshots.first_where(one => one.outranks(source) and not kept.has(one)) is some(rival) {
     fail Refusal.source_outranked(source.name, rival.name)
   }
 
+  prove every one in @snapshots { kept.has(one) or not one.outranks(source) }
   kept
 }
 

@@ -45,6 +45,9 @@ pub fn diff_shots(folder: Path, snapshot: Name, names: [Name], to: Name?) -> Tex
 pub fn edit_shots<E>(folder: Path, is_dry_run: Bool, change: fn(edit ShotList) fails E) -> Text {
   claim Pager.write.calls.size <= 1 except [change]
   claim if succeeds and not is_dry_run { Pager.write returned _ }
+  claim if is_dry_run { Pager.commit never called and Pager.checkpoint never called } except [
+    change,
+  ]
 
   var store = pager.open_to_write(folder)
   var shots = load_shots(store, store.locate_live())
@@ -60,6 +63,11 @@ pub fn edit_shots<E>(folder: Path, is_dry_run: Bool, change: fn(edit ShotList) f
 
 // Restores the shots with these names, or all of them if there are no names, as one write.
 pub fn restore_shots(folder: Path, is_dry_run: Bool, source: Name, names: [Name]) -> Text {
+  claim Pager.write.calls.size <= 1
+  claim before Pager.write(_, _, kept) { kept == source }
+  claim if succeeds and not is_dry_run { Pager.write returned _ }
+  claim if is_dry_run { Pager.commit never called and Pager.checkpoint never called }
+
   var store = pager.open_to_write(folder)
   reviewed = load_shots(store, locate(store, source))
   var shots = load_shots(store, store.locate_live())

@@ -191,12 +191,19 @@ pub fn Pager.write(edit self, take changes: Changes, source: Str? = none) -> Lis
   }
 
   claim if fails { identical(@record.catalog, old @record.catalog) }
-  claim if fails Refusal { Pager.commit never called }
+  claim if fails Refusal { Pager.commit never called and Pager.checkpoint never called }
   claim Pager.commit.calls.size <= 1
   claim if succeeds {
     Pager.commit returned _
       or (old changes.overwritten.is_empty() and old changes.appended.is_empty())
   }
+
+  // A dry run names just the snapshots that are given up, and is refused when the write is.
+  claim if succeeds {
+    (old self).would_give_up(old changes, source) returns lost and result == lost
+  }
+
+  claim (fails Refusal) == not ((old self).would_give_up(old changes, source) returns _)
 
   if changes.is_empty() {
     @checkpoint()

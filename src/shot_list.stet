@@ -117,7 +117,11 @@ pub fn ShotList.shots(self) -> List<Shot> {
 }
 
 // Returns the name of each shot, in no set order.
-pub fn ShotList.names(self) -> List<Text> { @page_of.keys() }
+pub fn ShotList.names(self) -> List<Text> {
+  claim every name: Text { result.has(name) == (@get(name) is not none) }
+
+  @page_of.keys()
+}
 
 pub fn ShotList.get(self, name: Str) -> read Shot? {
   claim every shot: Shot { (result == shot) == (@has(shot) and shot.name == name) }
@@ -141,6 +145,15 @@ pub fn ShotList.set(edit self, change: Edit) {
 
 // Adds a shot, in place of any that has its name.
 pub fn ShotList.put(edit self, take shot: Shot) {
+  claim same_except(old self, self, old shot.name)
+  claim if succeeds { @has(old shot) and @get(old shot.name) == old shot }
+  claim every other: Text {
+    other == old shot.name or @get(other) == (old self).get(other)
+  }
+
+  claim if fails { size_of(old shot) > max_shot_size }
+  claim if fails or (old self).has(old shot) { identical(self, old self) }
+
   if @get(shot.name) == shot { return }
   size = size_of(shot)
   if size > max_shot_size { fail ListError.too_large(shot.name) }
@@ -162,6 +175,7 @@ pub fn ShotList.put(edit self, take shot: Shot) {
 
 pub fn ShotList.remove(edit self, name: Str) {
   claim same_except(old self, self, name)
+  claim every other: Text { other == name or @get(other) == (old self).get(other) }
   claim not @page_of.has(name) and @pages.size == old @pages.size
   claim fails == ((old self).get(name) is none)
   claim if fails { identical(self, old self) }
