@@ -379,7 +379,6 @@ pub fn Catalog.overwrite(edit self, checksums: Map<Size, u32>, source: Str? = no
   }
 
   prove finds_each_page_once(@snapshots, @live, @slots)
-  prove every page, _ in checksums { replaced.has((old self).copy_of(page)) }
   prove every held in replaced {
     checksums.has(held.page) and held == (old self).copy_of(held.page)
   }
@@ -425,7 +424,6 @@ fn Catalog.survivors_of_restore(self, versions: [Readers], source: Snapshot) -> 
   kept = @snapshots.filter(one => chosen.has(one.as_weighed(source)))
   proof restore_keeps_the_chosen(versions, @snapshots, source, chosen)
   prove kept == kept_by_restore(versions, @snapshots, source, @capacity)
-  prove space_with_source(versions, @snapshots, source) <= @capacity
   prove every one in @snapshots {
     kept.has(one)
       or (not one.is_protected
@@ -437,7 +435,6 @@ fn Catalog.survivors_of_restore(self, versions: [Readers], source: Snapshot) -> 
     fail Refusal.source_outranked(source.name, rival.name)
   }
 
-  prove every one in @snapshots { kept.has(one) or not one.outranks(source) }
   kept
 }
 

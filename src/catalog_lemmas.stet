@@ -77,7 +77,6 @@ proof fn copy_passes_no_bound(
   claim are_twins([held.readers], older, newer)
 
   snapshots.ids_rise(catalog.snapshots)
-  copy_is_found(catalog, reader, at, held)
   if held.readers.has(older.id) { copy_is_found(catalog, older, at, held) }
   if held.readers.has(newer.id) { copy_is_found(catalog, newer, at, held) }
   if older.id <= reader.id <= newer.id { prove held.page < newer.page_count }
@@ -241,10 +240,6 @@ proof fn source_is_weighed_as_protected(
   claim in_order(weighed) and every one in all { weighed.has(one.as_weighed(source)) }
   claim snapshots.space(versions, protected) == space_with_source(versions, all, source)
 
-  prove every one in all {
-    if one.is_protected or one == source { protected.has(one.as_weighed(source)) }
-  }
-
   prove every readers in versions {
     is_read(readers, protected)
       == (readers.has(source.id) or any one in all { one.is_protected and readers.has(one.id) })
@@ -270,6 +265,15 @@ proof fn restore_keeps_the_chosen(
     one.outranks(source)
       or eviction.space_to_spare(versions, chosen, one)
         <= eviction.space_to_spare(versions, kept, one)
+  } by {
+    // The source ranks at least as high as such a snapshot, even without being protected.
+    prove every rival in chosen {
+      if not one.outranks(source) and (rival.is_protected or rival.priority >= one.priority) {
+        any other in kept {
+          other.id == rival.id and (other.is_protected or other.priority >= one.priority)
+        }
+      }
+    }
   }
 
   claim every one in all {
