@@ -18,6 +18,8 @@ Build it with `stet release -o out/shots`, and put that folder on your PATH.
     shots snapshot revue-2
     shots snapshots                    # what each one costs
     shots set SQ01_SH010 --status ok   # gave up revue-2 to make room
+    shots diff revue-1                 # the status went from layout to ok
+    shots restore revue-1 SQ01_SH010   # and now it's layout again
 
 | Command | What it does |
 |-|-|
@@ -26,15 +28,27 @@ Build it with `stet release -o out/shots`, and put that folder on your PATH.
 | `remove SHOT` | Removes a shot |
 | `import FILE` | Sets a shot for each row of a UTF-8 CSV file, as one edit. Its columns are `shot`, and any of `status`, `artist`, `frames` and `note` |
 | `list [SHOT...] [--at SNAPSHOT]` | Shows shots, as they are or as they stood |
+| `diff SNAPSHOT [SHOT...] [--to SNAPSHOT]` | Shows what changed from a snapshot to today's list, or to another snapshot |
+| `restore SNAPSHOT SHOT...`, `restore SNAPSHOT --all` | Puts shots back as they stood, as one edit. One that was added since is removed |
 | `snapshot NAME [--priority N] [--protect]` | Takes a snapshot. The usual priority is 0 |
 | `snapshots` | Shows each snapshot's `copies`, how many are `shared`, and how many a drop `frees` |
 | `protect NAME`, `unprotect NAME`, `priority NAME N` | Change how a snapshot is treated |
 | `drop NAME` | Deletes an unprotected snapshot |
 | `grow N` | Raises the side area's limit to N pages |
 
+`set`, `remove`, `import` and `restore` take `--dry-run`, which changes nothing. It shows the edit as
+`diff` would, and then the snapshots that it would give up, or else gives the edit's refusal:
+
+    shot   change   field   before  after
+    SH010  changed  status  anim    layout
+    SH030  removed
+    0 added, 1 removed, 1 changed
+    would give up mar to make room
+
 The store is the folder `shots.store`, or the one that `--store DIR` names. Commands that run at the
 same time take turns. The exit code is 1 for a request that's refused, 2 for a wrong command line,
-3 for a file that's damaged or can't be read or written, and 4 if protected snapshots leave no room.
+3 for a file that's damaged or can't be read or written, and 4 if the snapshots that have to stay
+leave no room.
 
 Names are the same only if they're the same byte for byte. Beware that é can be written as one
 character, or as an e and a separate accent. The two look alike, but name different shots or
@@ -54,6 +68,11 @@ Reviews that are even one small edit apart are weighed apart. If they share most
 each frees little alone, so they can outlive newer reviews however much room they hold. The remedy
 is to lower their `priority`, or to `drop` them.
 
+A restore makes room as if its source were protected, for that edit only, so the source and its
+twins stay. It's refused if the source and the protected snapshots wouldn't fit together, or if the
+source is unprotected and a snapshot of a higher priority would go. The remedy is to `grow` the side
+area.
+
 ## How it's stored
 A store has three files: `live`, `side` and `catalog`. An edit commits by replacing `catalog` with
 one that also holds the pages to be written. Only then are `side` and `live` changed, and those
@@ -62,6 +81,8 @@ backup needs all three files from a moment when no command is running. Restore t
 
 Listing or editing shots reads the whole list into memory, and an edit writes only the pages that
 change. With a million shots, an edit took 0.2 s, and an import of them all 1.5 s and 660 MB.
+A diff, a restore or a dry run holds two lists. That took 2 s and 700 MB with few differences, and
+up to 8 s and 1.9 GB when every field of every shot differed.
 
 ## What's proved, and what isn't
 **Proved of the catalog,** which decides where every page goes (src/catalog.stet):
@@ -69,7 +90,8 @@ change. With a million shots, an edit took 0.2 s, and an import of them all 1.5 
   exactly one place, and finds no other page. Each stays where it is, or is ordered to be copied to
   a slot that nothing else uses before it's overwritten.
 - A protected snapshot is never given up or dropped. A write is refused exactly when the protected
-  snapshots' copies wouldn't fit, and then nothing changes.
+  snapshots' copies wouldn't fit, or a restore's exactly on the two grounds above, and then nothing
+  changes. A restore keeps its source, and leaves its protection as it was.
 - The snapshots that go are those that the rule above names (src/eviction_rules.stet). One is only
   given up if it wouldn't fit even without every unprotected one of a lower priority. If losing one
   of the lowest priority would make room, no second one is lost. There, twins that are weighed as
@@ -93,6 +115,8 @@ every page just when no edit changed anything between them, and that a twin cost
   the commit record with the checksum that it had.
 - An edit is one commit, which holds its pages and no other live ones. A refused edit commits
   nothing, and a change to the snapshots leaves the live pages alone.
+- For the same pages, a dry run names exactly the snapshots that the write gives up, and is refused
+  exactly when the write is. It never commits, or puts an earlier edit in place.
 - Only the record's pages are written to `live` and `side`, each in its place, and the record keeps
   them until they've all been written and synced. Meanwhile reads take them from the record.
 - Before that, a file may be cut to the size that the record says it had. No command has another way
@@ -109,6 +133,16 @@ those is only tested. A copy is known by its 32-bit checksum, and not compared b
   edit that leaves a shot as it was changes no page.
 
 How an edit's fields are merged into its shot, and which page a shot goes on, are only tested.
+
+**Proved of diffs and restores** (src/differences.stet), once both lists are loaded:
+- A diff finds each shot that it covers and that differs, once and in order of name, and no other.
+  It's refused exactly when a named shot is on neither side.
+- After a restore that goes through, each shot that it covers is as in the source, and no other has
+  changed. The differences that it hands over to be printed are just those that it made. If there
+  are none, it changes no page.
+
+Turning those into rows and counts is only tested. So is that a restore removes first, and goes
+through when it should, and that a dry run's refusal has the same message as its edit's.
 
 **Checked as it runs:**
 - On every read, the catalog's checksum, that its snapshots find their pages, and each page against
