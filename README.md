@@ -95,10 +95,10 @@ up to 8 s and 1.9 GB when every field of every shot differed.
 - The snapshots that go are those that the rule above names (src/eviction_rules.stet). One is only
   given up if it wouldn't fit even without every unprotected one of a lower priority. If losing one
   of the lowest priority would make room, no second one is lost. There, twins that are weighed as
-  one count as one.
+  one count as one, and a restore's source counts as protected.
 - Two snapshots are taken for twins exactly when they share every page. A write never gives up one
   and keeps the other. It keeps the same other snapshots whether or not a review has a later twin of
-  the same priority and protection.
+  the same priority and protection. For a twin of a restore's source, that last is only tested.
 - A drop frees precisely the copies that no other snapshot reads, and their number is the cost that
   the catalog gave for it. A snapshot's `copies` are its pages in the side area, and its `shared`
   ones are those that another reads too. The counts of slots in use, and of those that protected

@@ -386,6 +386,29 @@ test "a review that's taken twice changes no other's fate, and shares its own wi
   }
 }
 
+// Like `losses`, but the last write restores from s2, which may have been taken twice. Returns the
+// names that it gave up, or none if it was refused.
+fn restore_losses(capacity: Size, history: Int, priorities: [Int], has_twin: Bool) -> List<Text>? {
+  var rig = Rig(capacity, 3)
+  for review, mask in [history % 8, history / 8 % 8, history / 64] {
+    rig.snap("s{review}", priorities[review])
+    if has_twin and review == 2 { rig.snap("again", priorities[review]) }
+    _ = rig.write([Size(0), 1, 2].filter(page => ((mask >> page) & 1) == 1), u32(review + 100))
+  }
+
+  rig.snap("s3", priorities[3])
+  rig.write([0, 1, 2], 103, "s2") catch Refusal(_) { return none }
+}
+
+test "a twin of its source changes nothing that a restore costs" {
+  capacity = each(Size(2), Size(3), Size(4), Size(5))
+  priorities = each([0, 0, 0, 0], [1, 0, 1, 0], [0, 1, 1, 2])
+  for history in 0..512 {
+    expect restore_losses(capacity, history, priorities, true)
+      == restore_losses(capacity, history, priorities, false)
+  }
+}
+
 // Two snapshots of one page, which has been overwritten since.
 fn saved_with(slots: [PageCopy?], first_page_count: Size = 1) -> List<u8> {
   bytes.encode(SavedCatalog {
