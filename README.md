@@ -82,7 +82,7 @@ backup needs all three files from a moment when no command is running. Restore t
 Listing or editing shots reads the whole list into memory, and an edit writes only the pages that
 change. With a million shots, an edit took 0.2 s, and an import of them all 1.5 s and 660 MB.
 A diff, a restore or a dry run holds two lists. That took 2 s and 700 MB with few differences, and
-up to 8 s and 1.9 GB when every field of every shot differed.
+up to 10 s and 2.1 GB when every field of every shot differed.
 
 ## What's proved, and what isn't
 **Proved of the catalog,** which decides where every page goes (src/catalog.stet):
