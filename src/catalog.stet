@@ -47,14 +47,14 @@ pub type Catalog {
   claim finds_each_page_once(@snapshots, @live, @slots)
 
   // No other method moves a page of a snapshot that's retained, or loses a snapshot.
-  claim every method except [overwrite] { pages_stay_put(old self, self) }
-  claim every method except [overwrite, drop] { keeps_every_snapshot(old self, self) }
+  claim every method except [overwrite, shrink] { pages_stay_put(old self, self) }
+  claim every method except [overwrite, shrink, drop] { keeps_every_snapshot(old self, self) }
 
   // No method changes how many pages a snapshot has.
   claim every method { keeps_page_counts(old self, self) }
 
-  // Nothing but `grow` changes the limit.
-  claim every method except [grow] { @capacity == old @capacity }
+  // Nothing but `grow` and `shrink` changes the limit.
+  claim every method except [grow, shrink] { @capacity == old @capacity }
 
   // A protected snapshot stays until it's unprotected.
   claim every method except [set_protection] { keeps_protected(old self, self) }
@@ -67,6 +67,8 @@ pub type Refusal =
   | given_up(Text)
   | protected(Text)
   | would_shrink(capacity: Size)
+  | would_grow(capacity: Size)
+  | limit_too_low(needed: Int, capacity: Size)
   | side_area_full(needed: Int, capacity: Size)
   | no_room_for_source(source: Text, needed: Int, capacity: Size)
   | source_outranked(source: Text, rival: Text)
@@ -77,6 +79,10 @@ pub type Place = live(page: Size) | side(slot: Size)
 
 // What goes with a write: the copies to make before it, and the snapshots that it cost.
 pub data WritePlan { moves: List<Move>, given_up: List<Snapshot> }
+
+// What goes with a shrink: for each slot that it fills, the slot whose copy moves there, and the
+// snapshots that it cost.
+pub data ShrinkPlan { origins: Map<Size, Size>, given_up: List<Snapshot> }
 
 // How many copies a snapshot reads, how many of them another reads too, and how many would be freed
 // if it were dropped.
@@ -197,6 +203,23 @@ pub fn Catalog.grow(edit self, capacity: Size) {
 
   if capacity < @capacity { fail Refusal.would_shrink(@capacity) }
   @capacity = capacity
+}
+
+// Lowers the side area's limit. If the copies don't fit, it gives up snapshots as a write would, or
+// else fails and changes nothing.
+pub fn Catalog.shrink(edit self, capacity: Size) -> ShrinkPlan {
+  if capacity > @capacity { fail Refusal.would_grow(@capacity) }
+  versions = stored_versions(@slots)
+  kept = eviction.choose_survivors(@snapshots, versions, capacity)
+    else fail Refusal.limit_too_low(@used_by_protected(), capacity)
+
+  given_up = @snapshots.filter(snapshot => not kept.has(snapshot))
+  for snapshot in given_up { @given_up.add(snapshot.name) }
+  side_area.free_unneeded(edit @slots, kept)
+  origins = side_area.pack(edit @slots, capacity)
+  @snapshots = kept
+  @capacity = capacity
+  ShrinkPlan { origins, given_up }
 }
 
 // Returns how many copies the side area holds.

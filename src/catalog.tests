@@ -27,6 +27,14 @@ fn Rig.write(edit self, pages: [Size], contents: u32, source: Str? = none) -> Li
   plan.given_up.map(snapshot => copy snapshot.name)
 }
 
+// Returns the names of the snapshots that were given up.
+fn Rig.shrink(edit self, capacity: Size) -> List<Text> {
+  plan = @catalog.shrink(capacity)
+  for slot, origin in plan.origins { @side[slot] = @side[origin] }
+  @side.retain((slot, _) => slot < capacity)
+  plan.given_up.map(snapshot => copy snapshot.name)
+}
+
 fn Rig.pages_of(self, name: Str) -> List<u32> {
   snapshot = @catalog.snapshots[@catalog.find(name)]
   @catalog.locate(snapshot).map(location => {
@@ -160,6 +168,18 @@ test "a snapshot that was given up is remembered until it's dropped or its name 
   expect rig.catalog.given_up.is_empty() and rig.pages_of("b") == [7]
 }
 
+test "a shrink moves just the copies that lie past the new limit" {
+  var rig = Rig(9, 1)
+  for number, name in ["a", "b", "c", "d", "e"] {
+    rig.snap(name)
+    _ = rig.write([0], u32(number + 1))
+  }
+
+  for name in ["b", "d"] { _ = rig.catalog.drop(name) }
+  plan = rig.catalog.shrink(3)
+  expect plan.given_up.is_empty() and plan.origins == Map.of_pairs([(Size(1), Size(4))])
+}
+
 type Few = Size where it <= 3
 
 type Step =
@@ -170,6 +190,8 @@ type Step =
   | drop(Few)
   | protect(Few, Bool)
   | prioritize(Few, Few)
+  | shrink(Few)
+  | grow(by: Few)
 
 // The model keeps every snapshot whole. No two writes put the same number in a page, so the side
 // area needs one slot for each page and number that some snapshot has and the live file doesn't.
@@ -271,8 +293,31 @@ fn check_restore(
   expect rig.catalog.snapshots.map(one => one.is_protected) == model.map(one => one.is_protected)
 }
 
+fn check_shrink(edit rig: Rig, edit model: List<WholeSnapshot>, capacity: Size) {
+  before = copy rig.catalog
+  if capacity > before.capacity {
+    expect rig.shrink(capacity) fails Refusal.would_grow(_)
+    expect rig.catalog == before
+  } else if model_space(model.filter(one => one.is_protected), rig.live) > capacity {
+    expect rig.shrink(capacity) fails Refusal.limit_too_low(_, _)
+    expect rig.catalog == before
+  } else {
+    kept = model_survivors(model, rig.live, capacity)
+    victims = model.filter(one => not kept.has(one))
+    expect rig.shrink(capacity) == victims.map(one => copy one.name)
+    expect rig.catalog.capacity == capacity
+    for one in kept { expect rig.pages_of(one.name) == one.pages }
+    for victim in victims {
+      expect rig.catalog.find(victim.name) fails Refusal.given_up(_)
+      expect not victim.is_protected and not kept.any(one => one.pages == victim.pages)
+    }
+
+    model = kept
+  }
+}
+
 test "the catalog agrees with keeping every snapshot whole" (capacity: Few, steps: List<Step>) {
-  var rig = Rig(capacity, 2), model = List<WholeSnapshot>()
+  var rig = Rig(capacity, 2), model = List<WholeSnapshot>(), limit: Size = capacity
   for number, step in steps {
     contents = u32(number + 100)
     match step {
@@ -300,10 +345,18 @@ test "the catalog agrees with keeping every snapshot whole" (capacity: Few, step
         rig.catalog.set_priority(model[at].name, priority)
         model[at].priority = priority
       }
+      :shrink(pages) => {
+        check_shrink(edit rig, edit model, pages)
+        limit = rig.catalog.capacity
+      }
+      :grow(pages) => {
+        limit += pages
+        rig.catalog.grow(limit)
+      }
     }
 
     expect rig.catalog.snapshots.size == model.size
-    expect rig.catalog.used() == model_space(model, rig.live) and rig.side.size <= capacity
+    expect rig.catalog.used() == model_space(model, rig.live) and rig.side.size <= limit
     expect rig.catalog.used_by_protected()
       == model_space(model.filter(one => one.is_protected), rig.live)
     for at, snapshot in model {
@@ -354,6 +407,24 @@ test "after any small history, a restore costs what whole snapshots say that it 
         check_restore(edit rig, edit model, source % model.size, pages, u32(review + 100))
       }
     }
+  }
+}
+
+test "after any small history, a shrink costs what whole snapshots say that it should" {
+  capacity = Size(each(0..=6))
+  priorities = each([0, 0, 0], [1, 0, 1], [0, 2, 1])
+  protected = each(0..=3)
+  for history in 0..512 {
+    var rig = Rig(9, 3), model = List<WholeSnapshot>()
+    for review, mask in [history % 8, history / 8 % 8, history / 64] {
+      (priority, is_protected) = (priorities[review], review == protected)
+      rig.snap("s{review}", priority, is_protected)
+      model.push(WholeSnapshot { name: "s{review}", pages: rig.live, priority, is_protected })
+      _ = rig.write([Size(0), 1, 2].filter(page => ((mask >> page) & 1) == 1), u32(review + 100))
+    }
+
+    check_shrink(edit rig, edit model, capacity)
+    check_write(edit rig, edit model, [0, 1], 200)
   }
 }
 

@@ -30,6 +30,14 @@ pub fn of_refusal(refusal: Refusal) -> Failure {
     :given_up(name) => refuse("{name} was given up when the side area was full")
     :protected(name) => refuse("{name} is protected, so unprotect it first")
     :would_shrink(capacity) => refuse("the side area's limit is {capacity}, and can't be lowered")
+    :would_grow(capacity) =>
+      refuse("the side area's limit is {capacity}. Raise it with `shots grow`")
+    :limit_too_low(needed, capacity) => Failure {
+      exit_code: no_room,
+      message: "the shrink is refused: protected snapshots need "
+        + "{needed.with_noun("page", "pages")}, and the side area would hold {capacity}. "
+        + "Choose a higher limit, or unprotect a snapshot",
+    }
     :side_area_full(needed, capacity) => Failure {
       exit_code: no_room,
       message: "the edit is refused: protected snapshots would need "

@@ -181,3 +181,20 @@ fn store(edit slots: List<PageCopy?>, copies: [PageCopy]) -> List<Move> {
 
   moves
 }
+
+// Removes the slots from `limit` on, and moves their copies to the lowest free ones. Returns, for
+// each slot that's filled, the one that its copy came from.
+pub fn pack(edit slots: List<PageCopy?>, limit: Size) -> Map<Size, Size> {
+  proved require occupied(slots) <= limit
+
+  var origins = Map<Size, Size>(), free = 0
+  for from in limit..slots.size {
+    if slots[from] is none { continue }
+    while slots[free] is not none { free += 1 }
+    slots.swap(free, from)
+    origins[free] = from
+  }
+
+  slots.truncate(limit)
+  origins
+}
