@@ -3,7 +3,7 @@
 import io
 import ./catalog { Catalog, Location }
 import ./differences { Difference }
-import ./pager { Changes, Pager }
+import ./pager { Changes, Pager, StoreError }
 import ./reports
 import ./shot { Name }
 import ./shot_list { ListError, ShotList }
@@ -92,7 +92,7 @@ fn save(edit store: Pager, take changes: Changes, source: Str?) -> Text {
     io.print_error("shots: the edit is saved, but the next one has to put it in place: {e}")
   }
 
-  given_up.map(snapshot => "gave up {snapshot.name} to make room\n").join("")
+  reports.given_up_lines(given_up)
 }
 
 pub fn import_shots(folder: Path, is_dry_run: Bool, file: Path) -> Text {
@@ -115,4 +115,13 @@ pub fn drop_snapshot(folder: Path, name: Str) -> Text {
   var store = pager.open_to_write(folder)
   freed = store.change_snapshots((edit catalog) => catalog.drop(name))
   "freed {freed.with_noun("page", "pages")}\n"
+}
+
+pub fn shrink_side_area(folder: Path, capacity: Size) -> Text {
+  var store = pager.open_to_write(folder)
+  given_up = store.shrink(capacity)
+
+  // Unlike an edit, a shrink hasn't done its job until it's in place.
+  store.finish_shrink() catch e { fail StoreError.unfinished_shrink(e, given_up) }
+  reports.given_up_lines(given_up)
 }

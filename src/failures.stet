@@ -29,7 +29,8 @@ pub fn of_refusal(refusal: Refusal) -> Failure {
     :no_such_snapshot(name) => refuse("there's no snapshot named {name}")
     :given_up(name) => refuse("{name} was given up when the side area was full")
     :protected(name) => refuse("{name} is protected, so unprotect it first")
-    :would_shrink(capacity) => refuse("the side area's limit is {capacity}, and can't be lowered")
+    :would_shrink(capacity) =>
+      refuse("the side area's limit is {capacity}. Lower it with `shots shrink`")
     :would_grow(capacity) =>
       refuse("the side area's limit is {capacity}. Raise it with `shots grow`")
     :limit_too_low(needed, capacity) => Failure {
@@ -60,6 +61,12 @@ pub fn of_store(error: StoreError) -> Failure {
     :commit_failed(cause) => Failure {
       exit_code: file_trouble,
       message: "the change may not be saved: {cause}",
+    }
+    :unfinished_shrink(cause, given_up) => Failure {
+      exit_code: file_trouble,
+      message: "the new limit is saved, but the disk space may not be given back: {cause}. "
+        + given_up.map(snapshot => "It gave up {snapshot.name} to make room. ").join("")
+        + "Run the shrink again",
     }
     :damaged_catalog => damaged("the catalog")
     :unknown_live_pages => Failure {

@@ -18,6 +18,7 @@ claim never uses files except [
   pager.open_to_write,
   pager.Pager.commit,
   pager.Pager.checkpoint,
+  pager.Pager.finish_shrink,
 ]
 
 // Keeps a shot list, and snapshots of how it stood at each review.
@@ -41,6 +42,7 @@ type Command =
   | priority(snapshot: Name, priority: Int)  // change a snapshot's priority
   | drop(snapshot: Name)  // delete a snapshot, and free the copies that only it needs
   | grow(side_pages: Size)  // raise the side area's limit to this many pages
+  | shrink(side_pages: Size)  // lower that limit, and give the disk space back
 
 data InitOptions {
   side_pages: Size = 256,  // how many pages of 4 KiB the side area may hold
@@ -107,6 +109,7 @@ fn run(options: Options) -> Text {
       commands.change_snapshots(folder, (edit catalog) => catalog.set_priority(name, priority))
     :drop(name) => commands.drop_snapshot(folder, name)
     :grow(pages) => commands.change_snapshots(folder, (edit catalog) => catalog.grow(pages))
+    :shrink(pages) => commands.shrink_side_area(folder, pages)
   }
 }
 

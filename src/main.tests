@@ -239,7 +239,8 @@ test "growing the side area lets a refused edit through" with scenarios {
     _ = ok("grow 1")
     _ = ok("remove a")
     expect ok("list --at r1") == before
-    expect run_command("grow 0") == failure(1, "the side area's limit is 1, and can't be lowered")
+    expect run_command("grow 0")
+      == failure(1, "the side area's limit is 1. Lower it with `shots shrink`")
   })
 }
 
@@ -1109,5 +1110,91 @@ test "a dry run or a refusal sees an edit that waits to be put in place, and lea
       .ends_with("2 changed\nwould give up r3 to make room\nwould give up r4 to make room\n")
     expect run_command("restore r3 --all").exit_code == 4
     expect store_files() == before
+  })
+}
+
+fn side_bytes() -> Int {
+  scenarios.read_file_bytes("shots.store/side")?.size else panic("the store has it")
+}
+
+test "a shrink gives up reviews as an edit would, and grow raises the limit again" with scenarios {
+  with_tool(() => {
+    for command in [
+      "init --side-pages 8",
+      "set SH010 --status layout",
+      "snapshot lun --priority 1",
+      "set SH010 --status anim",
+      "snapshot mar",
+      "set SH010 --status ok",
+    ] {
+      expect ok(command) == ""
+    }
+
+    expect ok("shrink 1") == "gave up mar to make room\n" and side_bytes() == 4096
+    expect run_command("shrink 2")
+      == failure(1, "the side area's limit is 1. Raise it with `shots grow`")
+    expect ok("snapshots").ends_with("1 of 1 pages used, 0 by protected snapshots\ngiven up: mar\n")
+
+    _ = ok("snapshot mer")
+    expect ok("set SH010 --frames 1") == "gave up mer to make room\n" and side_bytes() == 4096
+    for command in ["grow 2", "snapshot jeu", "set SH010 --frames 2"] { expect ok(command) == "" }
+    expect ok("shrink 0") == "gave up lun to make room\ngave up jeu to make room\n"
+    expect side_bytes() == 0
+  })
+}
+
+// Leaves four slots in the side file. The first is free, and the others are r2's, r3's and r4's.
+fn init_grown_store() {
+  init_three_pages(8)
+  for review in 1..=4 {
+    _ = ok("snapshot r{review}")
+    _ = ok("set a --frames {review}")
+  }
+
+  for command in ["protect r4", "drop r1"] { _ = ok(command) }
+}
+
+test "if the pages in use fit, a shrink costs no review, wherever they lie" with scenarios {
+  (limit, file_pages) = each((8, 4), (5, 4), (4, 4), (3, 3))
+  with_tool(() => {
+    init_grown_store()
+    before = views_of("shots.store")
+    expect ok("shrink {limit}") == ""
+    power_loss()
+    expect views_of("shots.store") == before and side_bytes() == file_pages * 4096
+    expect ok("snapshots").contains("3 of {limit} pages used")
+    expect scenarios.read_file_bytes("shots.store/catalog") is some(saved) and saved.size < 4096
+  })
+}
+
+test "a shrink that's refused changes nothing" with scenarios {
+  with_tool(() => {
+    init_grown_store()
+    before = store_files()
+    expect run_command("shrink 0") == failure(
+      4,
+      "the shrink is refused: protected snapshots need 1 page, and the side area would hold 0. "
+        + "Choose a higher limit, or unprotect a snapshot",
+    )
+    expect run_command("shrink 9").exit_code == 1
+    for wrong in ["", "-1", "1.5", "few", "3 --dry-run"] {
+      expect run_command("shrink {wrong}").exit_code == 2
+    }
+
+    expect store_files() == before
+  })
+}
+
+test "the largest limit can be kept or lowered" with scenarios {
+  with_tool(() => {
+    _ = ok("init --side-pages {1 << 56}")
+    for limit in [1 << 56, 1 << 55, 0] { expect ok("shrink {limit}") == "" and side_bytes() == 0 }
+  })
+}
+
+test "a shrink doesn't part twins" with scenarios {
+  with_tool(() => {
+    printed = compete_with_lun(() => for command in ["grow 5", "shrink 2"] { _ = ok(command) })
+    expect printed == "gave up ven to make room\ngave up sam to make room\n"
   })
 }

@@ -7,6 +7,7 @@
 // A write commits by saving a record that has the new catalog and every page that's to be written.
 // Only then are the other two files touched, so giving up snapshots, copying and overwriting happen
 // together or not at all. Reads prefer the record's pages, so after a kill they need no repair.
+// A shrink commits the copies that it moves in the same way, and only then is the side file cut.
 import io
 import ./catalog { Catalog, Location, Refusal }
 import ./commit_record { CommitRecord, Page, Pending, checksum, page_size }
@@ -20,6 +21,7 @@ pub type StoreError =
   | unknown_live_pages
   | damaged_page(Location)
   | commit_failed(io.Error)  // The new record may have replaced the old one all the same.
+  | unfinished_shrink(io.Error, given_up: List<Snapshot>)  // It's committed, but not in place.
 
 // An open store. It holds the folder's lock until it's dropped. It keeps the open folder and not
 // its path, which may come to name another store.
@@ -258,7 +260,49 @@ fn Pager.read_originals(self, moves: [Move]) -> Map<Size, Page> {
   copies
 }
 
-// Puts the pending pages in their files. It's safe to repeat, and if it fails nothing is lost.
+// Commits a lower limit for the side area, and returns the snapshots that were given up for it.
+// Follow it with `finish_shrink`.
+pub fn Pager.shrink(edit self, capacity: Size) -> List<Snapshot> {
+  var record = CommitRecord {
+    catalog: @record.catalog,
+    side: Pending { old_count: @record.catalog.slots.size },
+  }
+
+  plan = record.catalog.shrink(capacity)
+  record.side.pages = @read_moved_copies(plan.origins)
+
+  // This comes after any refusal or damage, which then touches no file.
+  @checkpoint()
+  @commit(record)
+  plan.given_up
+}
+
+// Returns the copy in each of the `origins`, by the slot that it goes to.
+fn Pager.read_moved_copies(self, origins: Map<Size, Size>) -> Map<Size, Page> {
+  var copies = Map<Size, Page>()
+  for slot, origin in origins {
+    held = @record.catalog.slots[origin] else panic("only copies are moved")
+    copies[slot] = @read(Location { place: :side(origin), checksum: held.checksum })
+  }
+
+  copies
+}
+
+// Puts the moved copies in place, and gives the disk space back for good.
+pub fn Pager.finish_shrink(edit self) {
+  // Even a file that looks short is cut, since an earlier try may have stopped before its sync.
+  @cut_side()
+  @checkpoint()
+}
+
+// Cuts off whatever the side file has past the catalog's last slot.
+fn Pager.cut_side(self) {
+  @side.resize(min(@side.size(), @record.catalog.slots.size * page_size))
+  @side.sync()
+}
+
+// Puts the pending pages in their files, and finishes a shrink that was cut short. It's safe to
+// repeat, and if it fails nothing is lost.
 pub fn Pager.checkpoint(edit self) {
   claim identical(@record.catalog, old @record.catalog)
   claim if succeeds { not @record.has_pending() }
@@ -276,8 +320,9 @@ pub fn Pager.checkpoint(edit self) {
       and has_written(old @live.name, old @record.live)
   }
 
-  claim never uses files except [write_pages, save]
+  claim never uses files except [io.File.size, Pager.cut_side, write_pages, save]
 
+  if @side.size() > @record.catalog.slots.size * page_size { @cut_side() }
   if not @record.has_pending() { return }
   write_pages(@side, @record.side)
   write_pages(@live, @record.live)

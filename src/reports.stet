@@ -4,6 +4,7 @@ import unicode
 import ./catalog { Catalog }
 import ./differences { Difference }
 import ./shot { Shot }
+import ./snapshots { Snapshot }
 
 pub fn shot_table(shots: [Shot]) -> Text {
   var rows: List<List<Text>> = [["shot", "status", "artist", "frames", "note"]]
@@ -50,6 +51,10 @@ pub fn difference_counts(found: [Difference]) -> Text {
   added = found.count(one => one.before is none)
   removed = found.count(one => one.after is none)
   "{added} added, {removed} removed, {found.size - added - removed} changed\n"
+}
+
+pub fn given_up_lines(given_up: [Snapshot]) -> Text {
+  given_up.map(snapshot => "gave up {snapshot.name} to make room\n").join("")
 }
 
 pub fn snapshot_table(catalog: Catalog) -> Text {
