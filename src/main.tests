@@ -422,7 +422,7 @@ test "a damaged catalog stops every command, and is left as it is" with scenario
     damage_file("catalog", damage)
     before = store_files()
     for command in [
-      "list", "list --at r2", "snapshots", "set a --frames 9", "snapshot r4", "drop r1",
+      "list", "list --at r2", "snapshots", "set a --frames 9", "snapshot r4", "drop r1", "shrink 1",
     ] {
       expect run_command(command) == failure(3, "the catalog is damaged")
     }
@@ -480,7 +480,7 @@ test "a catalog from another day neither hides newer shots nor lets an edit eras
     _ = ok("set d --note {"x".repeat(2000)}")
     write_file("shots.store/catalog", backup)
     before = store_files()
-    for command in ["list", "set a --frames 1", "snapshot r1"] {
+    for command in ["list", "set a --frames 1", "snapshot r1", "shrink 0"] {
       expect run_command(command) == failure(
         3,
         "the live file is longer than the catalog says. "
@@ -581,6 +581,7 @@ type Action =
   | restore(Review, Key?)
   | unprotect(Review)
   | drop(Review)
+  | set_limit(SidePages)
   | power_loss
 
 type Actions = List<Action> where it.size <= 16
@@ -588,7 +589,7 @@ type Actions = List<Action> where it.size <= 16
 data Reviewed { shots: Map<Text, Text>, listing: Text, is_protected: Bool }
 
 // What the coordinators expect to see: each shot's words, and each review's whole listing.
-data Studio { shots: Map<Text, Text> = Map(), reviews: Map<Text, Reviewed> = Map() }
+data Studio { limit: Size, shots: Map<Text, Text> = Map(), reviews: Map<Text, Reviewed> = Map() }
 
 // Returns the lines of a diff, with single spaces between their words.
 fn model_diff(before: Map<Text, Text>, after: Map<Text, Text>) -> List<Text> {
@@ -644,6 +645,23 @@ fn Studio.run_edit(edit self, command: Str, wanted: Map<Text, Text>, source: Str
   @shots = wanted
 }
 
+fn Studio.shrink(edit self, pages: Size) {
+  before = store_files()
+  outcome = run_command("shrink {pages}")
+  if outcome.exit_code == 4 {
+    expect store_files() == before and @reviews.any((_, review) => review.is_protected)
+    return
+  }
+
+  expect outcome.exit_code == 0
+  for line in outcome.stdout.lines() {
+    victim = @reviews.swap_remove(line.trim_prefix("gave up ").trim_suffix(" to make room"))
+    expect victim?.is_protected == false
+  }
+
+  @limit = pages
+}
+
 // Returns the words of each line of a command's table, after the heading.
 fn rows_of(command: Str) -> List<List<Text>> {
   ok(command).lines()[1..].map(line => line.words().map(word => copy word))
@@ -685,6 +703,12 @@ fn Studio.act(edit self, action: Action, step: Int) {
       expect ok("drop {review.name}").starts_with("freed {row[7]} page")
       _ = @reviews.swap_remove(review.name)
     }
+    :set_limit(pages) => if pages > @limit {
+      _ = ok("grow {pages}")
+      @limit = pages
+    } else {
+      @shrink(pages)
+    }
     :power_loss => power_loss()
   }
 }
@@ -695,7 +719,7 @@ test "through any history, the list and each review read as they should" (
 ) with scenarios {
   with_tool(() => {
     _ = ok("init --side-pages {side_pages}")
-    var studio = Studio {}
+    var studio = Studio { limit: side_pages }
     opening: List<Action> = [
       :set(:a, :short),
       :set(:b, :short),
@@ -710,8 +734,7 @@ test "through any history, the list and each review read as they should" (
         expect unpadded(ok("diff {name}")) == model_diff(review.shots, studio.shots)
       }
 
-      side = scenarios.read_file_bytes("shots.store/side") else panic("the store has it")
-      expect side.size <= side_pages * 4096
+      expect side_bytes() <= studio.limit * 4096
     }
   })
 }
@@ -726,6 +749,7 @@ fn expect_right_or_refused(listing: Str) {
   }
 
   expect listed == CommandResult { stdout: listing }
+  _ = ok("grow 256")  // A shrink may have left no room for the next edit.
   _ = ok("set z")
   _ = ok("remove z")
   expect ok("list") == listing
@@ -740,7 +764,7 @@ test "if one file is restored from any earlier day, no shot goes missing without
 ) with scenarios {
   with_tool(() => {
     _ = ok("init")
-    var studio = Studio {}, backups = List<List<List<u8>?>>()
+    var studio = Studio { limit: 256 }, backups = List<List<List<u8>?>>()
     for step, action in actions {
       backups.push_unique(store_files())
       studio.act(action, step)
@@ -1196,5 +1220,93 @@ test "a shrink doesn't part twins" with scenarios {
   with_tool(() => {
     printed = compete_with_lun(() => for command in ["grow 5", "shrink 2"] { _ = ok(command) })
     expect printed == "gave up ven to make room\ngave up sam to make room\n"
+  })
+}
+
+test "whatever fails, a shrink happens whole or not at all" with scenarios {
+  // The first moves a copy to a free slot, the second over a victim's, and the third moves none.
+  (setting, limit) = each(("protect r4", 3), ("protect r4", 1), ("unprotect r4", 0))
+  with_tool(() => {
+    init_grown_store()
+    _ = ok(setting)
+    check_all_or_nothing("shrink {limit}", reads: every_read + ["snapshots"])
+  })
+}
+
+test "whatever fails, a shrink only succeeds once the space is given back for good" with scenarios {
+  (kept, limit) = each(("r4", 1), ("r2", 1), ("r2", 0))
+  with_tool(() => {
+    init_grown_store()
+    for command in ["unprotect r4", "priority {kept} 1"] { _ = ok(command) }
+    if simulate(() => run_command("shrink {limit}")).exit_code != 0 { _ = ok("shrink {limit}") }
+    power_loss()
+    expect side_bytes() == limit * 4096 and ok("snapshots").contains("of {limit} pages used")
+  })
+}
+
+test "a protected snapshot outlasts faults as the limit is lowered and raised" with scenarios {
+  with_tool(() => {
+    init_grown_store()
+    reviewed = ok("list --at r4")
+    simulate(
+      () => for command in ["shrink 1", "grow 2", "set b --frames 7"] { _ = run_command(command) }
+    )
+
+    power_loss()
+    expect ok("list --at r4") == reviewed
+  })
+}
+
+test "a shrink that isn't put in place names its victims, and can be run again" with scenarios {
+  with_tool(() => {
+    init_grown_store()
+    reviewed = ok("list --at r4")
+    simulate(replay: "error(Disk.sync_yielding, 4, failed(other))", () => {
+      outcome = run_command("shrink 2")
+      expect outcome.exit_code == 3 and outcome.stderr.starts_with("shots: the new limit is saved")
+      expect outcome.stderr.ends_with("It gave up r2 to make room. Run the shrink again\n")
+    })
+
+    expect ok("list --at r4") == reviewed
+    expect ok("shrink 2") == "" and side_bytes() == 2 * 4096 and ok("list --at r4") == reviewed
+  })
+}
+
+test "a shrink finishes an edit that waits to be put in place, unless it's refused" with scenarios {
+  with_tool(() => {
+    init_grown_store()
+    simulate(replay: "error(Disk.sync_yielding, 4, failed(other))", () => {
+      expect run_command("set b --frames 7").stderr.contains("the edit is saved")
+    })
+
+    power_loss()
+    files = store_files()
+    listings = (ok("list"), ok("list --at r4"))
+    expect run_command("shrink 1").exit_code == 4 and run_command("shrink 9").exit_code == 1
+    expect store_files() == files
+    expect ok("shrink 2") == "gave up r2 to make room\ngave up r3 to make room\n"
+    expect (ok("list"), ok("list --at r4")) == listings and side_bytes() == 2 * 4096
+  })
+}
+
+test "a damaged page stops a shrink only if it has to be moved" with scenarios {
+  damage = each(Damage.flipped_bit, Damage.cut_short)
+  with_tool(() => {
+    init_grown_store()
+    for file in ["live", "side"] { damage_file(file, damage) }
+    (before, damaged) = (store_files(), failure(3, "slot 3 of the side file is damaged"))
+    expect run_command("shrink 3") == damaged and store_files() == before
+    expect ok("shrink 4") == "" and run_command("list --at r4") == damaged
+    for command in ["unprotect r4", "priority r4 -1"] { _ = ok(command) }
+    expect ok("shrink 2") == "gave up r4 to make room\n"
+  })
+}
+
+test "a shrink and another command act as if one ran after the other" with scenarios {
+  rival = each("list --at r4", "set b --frames 7", "protect r2", "shrink 2")
+  (first, second) = each(("shrink 1", rival), (rival, "shrink 1"))
+  with_tool(() => {
+    init_grown_store()
+    check_concurrent(first, second, reads: every_read + ["snapshots"])
   })
 }

@@ -52,6 +52,14 @@ test "a write that never reached its files reads as done, and the next write fin
   expect read_back() == ([1, 7, 3], [1, 2])
 }
 
+test "the next write cuts the side file, if a shrink never did" {
+  overwrite_second_page()
+  _ = open_to_write("store").shrink(0)
+  expect io.read("store/side") == filled(2)
+  _ = open_to_write("store").write(overwriting(0, 8))
+  expect io.read("store/side").is_empty()
+}
+
 test "a changed or shortened file is reported" {
   overwrite_second_page()
   name = each("store/live", "store/side", "store/catalog")
