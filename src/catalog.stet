@@ -208,6 +208,39 @@ pub fn Catalog.grow(edit self, capacity: Size) {
 // Lowers the side area's limit. If the copies don't fit, it gives up snapshots as a write would, or
 // else fails and changes nothing.
 pub fn Catalog.shrink(edit self, capacity: Size) -> ShrinkPlan {
+  claim if fails { identical(self, old self) }
+  claim @live == old @live and @next_id == old @next_id
+  claim if succeeds { @capacity == capacity and @slots.size <= old @slots.size }
+  claim every snapshot in @snapshots { (old @snapshots).has(snapshot) }
+
+  // It's refused exactly when the limit would rise, or the protected snapshots don't fit.
+  spec stored = stored_versions(old @slots)
+  claim fails
+    == (capacity > old @capacity
+      or snapshots.space(stored, protected_among(old @snapshots)) > capacity)
+
+  // Snapshots go as they do for a write, and none goes for nothing.
+  claim if succeeds {
+    @snapshots == eviction.planned_survivors(stored, old @snapshots, capacity)
+  }
+
+  claim if succeeds and occupied(old @slots) <= capacity { result.given_up.is_empty() }
+  claim if succeeds {
+    result.given_up == (old @snapshots).filter(snapshot => not @snapshots.has(snapshot))
+  }
+
+  claim if succeeds {
+    every lost in result.given_up {
+      @given_up.has(lost.name)
+        and eviction.space_to_spare(stored, @snapshots, lost) > capacity
+        and every snapshot in @snapshots { not (old self).have_same_pages(lost, snapshot) }
+    }
+  }
+
+  // Every snapshot that's retained reads what it read before.
+  claim if succeeds { pages_follow(old self, self, result.origins) }
+  claim keeps_twins(old self, self)
+
   if capacity > @capacity { fail Refusal.would_grow(@capacity) }
   versions = stored_versions(@slots)
   kept = eviction.choose_survivors(@snapshots, versions, capacity)
@@ -215,10 +248,26 @@ pub fn Catalog.shrink(edit self, capacity: Size) -> ShrinkPlan {
 
   given_up = @snapshots.filter(snapshot => not kept.has(snapshot))
   for snapshot in given_up { @given_up.add(snapshot.name) }
+  prove every lost in given_up {
+    every snapshot in kept { not (old self).have_same_pages(lost, snapshot) }
+  } by {
+    twins_have_same_pages(old self, versions, lost, snapshot)
+  }
+
+  proof eviction.all_stay_if_they_fit(versions, @snapshots, capacity)
+  prove versions.size == occupied(@slots)
+  prove every lost in given_up { not kept.has(lost) and versions.size > capacity }
+  prove given_up.is_empty() or versions.size > capacity
   side_area.free_unneeded(edit @slots, kept)
   origins = side_area.pack(edit @slots, capacity)
   @snapshots = kept
   @capacity = capacity
+
+  proof fewer_snapshots_grow(old @snapshots, @snapshots, @live.size)
+  prove finds_each_page_once(@snapshots, @live, @slots)
+  proof fewer_snapshots_keep_counts(old self, self)
+  proof shrink_keeps_pages(old self, self, origins)
+  proof shrink_keeps_twins(old self, self, origins)
   ShrinkPlan { origins, given_up }
 }
 

@@ -136,6 +136,38 @@ proof fn write_keeps_page(
   claim page_survives(before, after, snapshot.id, page, written, moves)
 }
 
+proof fn shrink_keeps_pages(before: Catalog, after: Catalog, origins: Map<Size, Size>) {
+  require every snapshot in after.snapshots { before.snapshots.has(snapshot) }
+  require after.live == before.live, side_area.come_from(before.slots, after.slots, origins)
+  claim pages_follow(before, after, origins)
+
+  prove every snapshot in after.snapshots {
+    every page in 0..snapshot.page_count { page_follows(before, after, snapshot.id, page, origins) }
+  } by {
+    page_is_found(after, snapshot, page)
+    if after.location_of(snapshot.id, page)?.place is some(:side(slot))
+        and after.slots[slot] is some(held) {
+      copy_is_found(before, snapshot, origins.get(slot) else slot, held)
+    }
+  }
+}
+
+proof fn shrink_keeps_twins(before: Catalog, after: Catalog, origins: Map<Size, Size>) {
+  require every snapshot in after.snapshots { before.snapshots.has(snapshot) }
+  require side_area.come_from(before.slots, after.slots, origins)
+  claim keeps_twins(before, after)
+
+  prove every readers in stored_versions(after.slots) { stored_versions(before.slots).has(readers) }
+  prove every one in after.snapshots {
+    every other in after.snapshots {
+      if before.have_same_pages(one, other) { after.have_same_pages(one, other) }
+    }
+  } by {
+    twins_have_same_pages(before, stored_versions(before.slots), one, other)
+    twins_have_same_pages(after, stored_versions(after.slots), one, other)
+  }
+}
+
 proof fn fewer_snapshots_keep_counts(before: Catalog, after: Catalog) {
   require every snapshot in after.snapshots { before.snapshots.has(snapshot) }
   claim keeps_page_counts(before, after)

@@ -82,6 +82,14 @@ spec fn keeps_protected(before: Catalog, after: Catalog) -> Bool {
   }
 }
 
+spec fn keeps_twins(before: Catalog, after: Catalog) -> Bool {
+  every one in after.snapshots {
+    every other in after.snapshots {
+      if before.have_same_pages(one, other) { after.have_same_pages(one, other) }
+    }
+  }
+}
+
 // Whether each move fills a slot that's for its page, and every new slot is filled by one.
 pub spec fn moves_fill_slots(before: Catalog, after: Catalog, moves: [Move]) -> Bool {
   (every move in moves {
@@ -118,6 +126,30 @@ spec fn same_bytes(was: Location, now: Location, written: Map<Size, u32>, moves:
       now.place == was.place
     }
   }
+}
+
+// Whether each snapshot that's left after a shrink still reads its pages, and gets the same bytes.
+pub spec fn pages_follow(before: Catalog, after: Catalog, origins: Map<Size, Size>) -> Bool {
+  every snapshot in after.snapshots {
+    every page in 0..snapshot.page_count { page_follows(before, after, snapshot.id, page, origins) }
+  }
+}
+
+// A page is either where its copy is moved to, or where it was, with nothing moved onto it.
+spec fn page_follows(
+  before: Catalog,
+  after: Catalog,
+  id: Id,
+  page: Size,
+  origins: Map<Size, Size>,
+) -> Bool {
+  before.location_of(id, page) is some(was)
+    and after.location_of(id, page) is some(now)
+    and now.checksum == was.checksum
+    and match now.place {
+      :side(slot) => was.place == :side(origins.get(slot) else slot)
+      :live(_) => was.place == now.place
+    }
 }
 
 pub spec fn is_marked(

@@ -118,6 +118,13 @@ pub fn drop_snapshot(folder: Path, name: Str) -> Text {
 }
 
 pub fn shrink_side_area(folder: Path, capacity: Size) -> Text {
+  claim if succeeds { Pager.shrink(_, capacity) returned _ }
+  claim if succeeds {
+    after Pager.shrink returned _ { Pager.finish_shrink returned _ }
+  }
+
+  claim before Pager.finish_shrink(_) { Pager.shrink returned _ }
+
   var store = pager.open_to_write(folder)
   given_up = store.shrink(capacity)
 

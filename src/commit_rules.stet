@@ -116,6 +116,22 @@ pub spec fn has_originals(copies: Map<Size, Page>, catalog: Catalog, moves: [Mov
   }
 }
 
+// Whether `copies` has the slots of `origins` and no other, each with the copy that's moved there.
+pub spec fn has_moved_copies(
+  copies: Map<Size, Page>,
+  catalog: Catalog,
+  origins: Map<Size, Size>,
+) -> Bool {
+  (every slot, _ in origins { copies.has(slot) })
+    and every slot, contents in copies { is_moved_copy(contents, catalog, origins.get(slot)) }
+}
+
+pub spec fn is_moved_copy(contents: Page, catalog: Catalog, origin: Size?) -> Bool {
+  origin is some(slot)
+    and catalog.slots.get(slot) is some(some(held))
+    and held.checksum == checksum(contents)
+}
+
 // Whether `after` has these pages at the end of the live file, and is otherwise the same.
 pub spec fn is_appended(before: CommitRecord, after: CommitRecord, pages: [Page]) -> Bool {
   first = before.catalog.live.size
@@ -191,6 +207,27 @@ pub proof fn appending_is_safe(
       after.catalog.location_of(snapshot.id, page)
         == overwritten.catalog.location_of(snapshot.id, page)
     }
+  }
+
+  prove keeps_snapshot_pages(before, after)
+}
+
+pub proof fn shrinking_is_safe(
+  before: CommitRecord,
+  after: CommitRecord,
+  origins: Map<Size, Size>,
+) {
+  require not before.has_pending(), keeps_protected(before.catalog, after.catalog)
+  require after.catalog.live == before.catalog.live, after.live.pages.is_empty()
+  require after.catalog.slots.size <= after.side.old_count
+  require every snapshot in after.catalog.snapshots { before.catalog.snapshots.has(snapshot) }
+  require catalog.pages_follow(before.catalog, after.catalog, origins)
+  require has_moved_copies(after.side.pages, before.catalog, origins)
+  claim is_safe_commit(before, after)
+
+  snapshots.ids_rise(before.catalog.snapshots)
+  prove every snapshot in after.catalog.snapshots {
+    every page in 0..snapshot.page_count { keeps_page(before, after, snapshot.id, page) }
   }
 
   prove keeps_snapshot_pages(before, after)

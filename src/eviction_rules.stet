@@ -92,6 +92,15 @@ proof fn survivors_after(versions: [Readers], all: [Snapshot], at: Int, capacity
   prove range_list(0, all.size).find_where(i => goes_next(versions, all, i)) == at
 }
 
+pub proof fn all_stay_if_they_fit(versions: [Readers], all: [Snapshot], capacity: Int) {
+  require in_order(all)
+  claim if versions.size <= capacity {
+    every one in all { planned_survivors(versions, all, capacity).has(one) }
+  }
+
+  twins.each_has_one_eldest(versions, all)
+}
+
 // If giving up one group of the lowest priority would make room, no snapshot of a second is lost.
 pub proof fn one_is_enough(versions: [Readers], all: [Snapshot], victim: Snapshot, capacity: Int) {
   require in_order(all), all.has(victim), not victim.is_protected

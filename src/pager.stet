@@ -263,6 +263,19 @@ fn Pager.read_originals(self, moves: [Move]) -> Map<Size, Page> {
 // Commits a lower limit for the side area, and returns the snapshots that were given up for it.
 // Follow it with `finish_shrink`.
 pub fn Pager.shrink(edit self, capacity: Size) -> List<Snapshot> {
+  claim if succeeds {
+    @record.catalog.capacity == capacity and Pager.commit returned _
+  }
+
+  claim Pager.commit.calls.size <= 1
+
+  // It changes no live page, and if it's refused it touches no file.
+  claim @record.catalog.live == old @record.catalog.live
+  claim if succeeds { @record.live.pages.is_empty() }
+  claim if fails { identical(@record.catalog, old @record.catalog) }
+  claim if fails Refusal { Pager.commit never called and Pager.checkpoint never called }
+  claim never uses files except [files.read, Pager.commit, Pager.checkpoint]
+
   var record = CommitRecord {
     catalog: @record.catalog,
     side: Pending { old_count: @record.catalog.slots.size },
@@ -273,14 +286,23 @@ pub fn Pager.shrink(edit self, capacity: Size) -> List<Snapshot> {
 
   // This comes after any refusal or damage, which then touches no file.
   @checkpoint()
+  proof commit_record.shrinking_is_safe(@record, record, plan.origins)
   @commit(record)
   plan.given_up
 }
 
 // Returns the copy in each of the `origins`, by the slot that it goes to.
 fn Pager.read_moved_copies(self, origins: Map<Size, Size>) -> Map<Size, Page> {
+  claim if succeeds {
+    commit_record.has_moved_copies(result, @record.catalog, origins)
+  }
+
   var copies = Map<Size, Page>()
   for slot, origin in origins {
+    invariant every filled, contents in copies {
+      commit_record.is_moved_copy(contents, @record.catalog, origins.get(filled))
+    }
+
     held = @record.catalog.slots[origin] else panic("only copies are moved")
     copies[slot] = @read(Location { place: :side(origin), checksum: held.checksum })
   }
@@ -290,6 +312,10 @@ fn Pager.read_moved_copies(self, origins: Map<Size, Size>) -> Map<Size, Page> {
 
 // Puts the moved copies in place, and gives the disk space back for good.
 pub fn Pager.finish_shrink(edit self) {
+  claim identical(@record.catalog, old @record.catalog)
+  claim if succeeds { Pager.cut_side returned _ and not @record.has_pending() }
+  claim never uses files except [Pager.cut_side, Pager.checkpoint]
+
   // Even a file that looks short is cut, since an earlier try may have stopped before its sync.
   @cut_side()
   @checkpoint()
@@ -297,6 +323,23 @@ pub fn Pager.finish_shrink(edit self) {
 
 // Cuts off whatever the side file has past the catalog's last slot.
 fn Pager.cut_side(self) {
+  // What's left is within the limit, and has all that the file had of the catalog's slots.
+  claim before io.File.resize(file, size) {
+    file.name == @side.name
+      and size <= @record.catalog.capacity * page_size
+      and (size == @record.catalog.slots.size * page_size
+        or any io.File.size(measured) returned length {
+          measured.name == @side.name and length == size
+        })
+  }
+
+  claim if succeeds { io.File.resize returned _ }
+  claim if succeeds {
+    after io.File.resize returned _ { io.File.sync returned _ }
+  }
+
+  claim never uses files except [io.File.size, io.File.resize, io.File.sync]
+
   @side.resize(min(@side.size(), @record.catalog.slots.size * page_size))
   @side.sync()
 }

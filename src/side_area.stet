@@ -182,19 +182,57 @@ fn store(edit slots: List<PageCopy?>, copies: [PageCopy]) -> List<Move> {
   moves
 }
 
+// Whether each copy in `after` was in the slot that `origins` gives for it, or else in the same
+// one.
+pub spec fn come_from(before: [PageCopy?], after: [PageCopy?], origins: Map<Size, Size>) -> Bool {
+  every at: Size {
+    if at < after.size and after[at] is not none {
+      origin = origins.get(at) else at
+      origin < before.size and before[origin] == after[at]
+    }
+  }
+}
+
 // Removes the slots from `limit` on, and moves their copies to the lowest free ones. Returns, for
 // each slot that's filled, the one that its copy came from.
 pub fn pack(edit slots: List<PageCopy?>, limit: Size) -> Map<Size, Size> {
   proved require occupied(slots) <= limit
+  claim slots.size == min((old slots).size, limit) and come_from(old slots, slots, result)
+  claim every id: Id {
+    every page: Size {
+      copies_for(slots, id, page) == copies_for(old slots, id, page)
+    }
+  }
 
   var origins = Map<Size, Size>(), free = 0
   for from in limit..slots.size {
+    invariant come_from(old slots, slots, origins) and occupied(slots) == occupied(old slots)
+    invariant every slot, _ in origins { slot < limit }
+    invariant 0 <= free <= min(limit, slots.size) and every at in 0..free { slots[at] is not none }
+    invariant every at in limit..from { slots[at] is none }
+    invariant every id: Id {
+      every page: Size {
+        copies_for(slots, id, page) == copies_for(old slots, id, page)
+      }
+    }
+
     if slots[from] is none { continue }
     while slots[free] is not none { free += 1 }
+    proof full_slots_are_counted(slots, min(free, limit), from)
     slots.swap(free, from)
     origins[free] = from
   }
 
   slots.truncate(limit)
   origins
+}
+
+proof fn full_slots_are_counted(slots: [PageCopy?], end: Int, later: Int) {
+  require 0 <= end <= later < slots.size, slots[later] is not none
+  require every at in 0..end { slots[at] is not none }
+  claim end < occupied(slots)
+
+  prove slots == slots[..end] + slots[end..]
+
+  count_join(slots[..end], slots[end..], slot => slot is not none)
 }
