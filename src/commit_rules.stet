@@ -225,12 +225,9 @@ pub proof fn shrinking_is_safe(
   require has_moved_copies(after.side.pages, before.catalog, origins)
   claim is_safe_commit(before, after)
 
-  snapshots.ids_rise(before.catalog.snapshots)
   prove every snapshot in after.catalog.snapshots {
     every page in 0..snapshot.page_count { keeps_page(before, after, snapshot.id, page) }
   }
-
-  prove keeps_snapshot_pages(before, after)
 }
 
 pub proof fn changing_snapshots_is_safe(before: CommitRecord, after: CommitRecord) {

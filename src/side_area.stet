@@ -208,7 +208,6 @@ pub fn pack(edit slots: List<PageCopy?>, limit: Size) -> Map<Size, Size> {
   for from in limit..slots.size {
     invariant come_from(old slots, slots, origins) and occupied(slots) == occupied(old slots)
     invariant every slot, _ in origins { slot < limit }
-    invariant 0 <= free <= min(limit, slots.size) and every at in 0..free { slots[at] is not none }
     invariant every at in limit..from { slots[at] is none }
     invariant every id: Id {
       every page: Size {
@@ -231,8 +230,4 @@ proof fn full_slots_are_counted(slots: [PageCopy?], end: Int, later: Int) {
   require 0 <= end <= later < slots.size, slots[later] is not none
   require every at in 0..end { slots[at] is not none }
   claim end < occupied(slots)
-
-  prove slots == slots[..end] + slots[end..]
-
-  count_join(slots[..end], slots[end..], slot => slot is not none)
 }
