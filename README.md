@@ -35,6 +35,7 @@ Build it with `stet release -o out/shots`, and put that folder on your PATH.
 | `protect NAME`, `unprotect NAME`, `priority NAME N` | Change how a snapshot is treated |
 | `drop NAME` | Deletes an unprotected snapshot |
 | `grow N` | Raises the side area's limit to N pages |
+| `shrink N` | Lowers that limit to N pages, which may be 0, and gives the disk space back |
 
 `set`, `remove`, `import` and `restore` take `--dry-run`, which changes nothing. It shows the edit as
 `diff` would, and then the snapshots that it would give up, or else gives the edit's refusal:
@@ -71,13 +72,23 @@ is to lower their `priority`, or to `drop` them.
 A restore makes room as if its source were protected, for that edit only, so the source and its
 twins stay. It's refused if the source and the protected snapshots wouldn't fit together, or if the
 source is unprotected and a snapshot of a higher priority would go. The remedy is to `grow` the side
-area.
+area, and `shrink` it afterwards.
+
+A shrink costs no snapshot if the pages in use fit in the new limit. Otherwise snapshots go in the
+same order as for an edit, and it names each. That can include the source of an earlier restore. It
+has no `--dry-run`, so `protect` what has to stay: if the protected snapshots wouldn't fit, the
+shrink is refused with exit code 4, and changes nothing.
 
 ## How it's stored
 A store has three files: `live`, `side` and `catalog`. An edit commits by replacing `catalog` with
 one that also holds the pages to be written. Only then are `side` and `live` changed, and those
 pages dropped from `catalog`. So a large edit briefly needs disk room beyond the side area, and a
 backup needs all three files from a moment when no command is running. Restore them together too.
+
+A shrink moves the copies that lie past the new limit into free slots. It commits them in the same
+way, and only then cuts `side`. So it briefly needs disk room for those copies, and twice that in
+memory. Halving a side area of 2.9 GB, with every copy that was left to be moved, took 6 s and
+2.9 GB. If a shrink is killed, or says that the space may not be given back, run it again.
 
 Listing or editing shots reads the whole list into memory, and an edit writes only the pages that
 change. With a million shots, an edit took 0.2 s, and an import of them all 1.5 s and 660 MB.
@@ -103,24 +114,32 @@ up to 10 s and 2.1 GB when every field of every shot differed.
   the catalog gave for it. A snapshot's `copies` are its pages in the side area, and its `shared`
   ones are those that another reads too. The counts of slots in use, and of those that protected
   snapshots read, are right too.
+- A shrink is refused exactly when it would raise the limit, or the protected snapshots wouldn't
+  fit, and then nothing changes. Otherwise it sets the limit, and gives up the snapshots that the
+  same rule names, which are none if the copies fit. It changes no live page, parts no twins, and
+  never gives up one and keeps the other. Each page of a snapshot that stays is either where it was,
+  with nothing moved onto it, or in the slot that its copy is ordered to be moved to.
 - The side area never has more slots than its limit, or a copy that no snapshot reads.
 
 These stop at the catalog's numbers. Printing them in the right columns is only tested. They also
 take an edit's pages as given: putting a shot on another page might have needed fewer copies. The
-claims on twins are about one write. Over a whole history, it's only tested that snapshots share
-every page just when no edit changed anything between them, and that a twin costs no other review.
+claims on twins are about one write or shrink. Over a whole history, it's only tested that snapshots
+share every page just when no edit changed anything between them, and that a twin costs no other
+review.
 
 **Proved of every commit** (src/pager.stet, src/commit_rules.stet):
 - It keeps each protected snapshot. Each page of a retained snapshot is either left alone, or is in
   the commit record with the checksum that it had.
 - An edit is one commit, which holds its pages and no other live ones. A refused edit commits
   nothing, and a change to the snapshots leaves the live pages alone.
+- A shrink is one commit too, and holds no live page. One that's refused writes nothing. The command
+  only succeeds once its copies are in place, and `side` has been cut to fit the limit and synced.
 - For the same pages, a dry run names exactly the snapshots that the write gives up, and is refused
   exactly when the write is. It never commits, or puts an earlier edit in place.
 - Only the record's pages are written to `live` and `side`, each in its place, and the record keeps
   them until they've all been written and synced. Meanwhile reads take them from the record.
-- Before that, a file may be cut to the size that the record says it had. No command has another way
-  to change those files.
+- Before that, a file may be cut to the size that the record says it had. And `side` may be cut
+  after the catalog's last slot. No command has another way to change those files.
 - A record that was saved decodes as the same record.
 
 These stop at the calls that the program makes to the disk. What a kill or a power cut leaves of
