@@ -96,72 +96,79 @@ A diff, a restore or a dry run holds two lists. That took 2 s and 700 MB with fe
 up to 10 s and 2.1 GB when every field of every shot differed.
 
 ## What's proved, and what isn't
-**Proved of the catalog,** which decides where every page goes (src/catalog.stet):
-- A new snapshot has the live pages as they stand. While it's retained, it finds each of them in
-  exactly one place, and finds no other page. Each stays where it is, or is ordered to be copied to
-  a slot that nothing else uses before it's overwritten.
-- A protected snapshot is never given up or dropped. A write is refused exactly when the protected
-  snapshots' copies wouldn't fit, or a restore's exactly on the two grounds above, and then nothing
-  changes. A restore keeps its source, and leaves its protection as it was.
-- The snapshots that go are those that the rule above names (src/eviction_rules.stet). One is only
-  given up if it wouldn't fit even without every unprotected one of a lower priority. If losing one
-  of the lowest priority would make room, no second one is lost. There, twins that are weighed as
-  one count as one, and a restore's source counts as protected.
-- Two snapshots are taken for twins exactly when they share every page. A write never gives up one
-  and keeps the other. It keeps the same other snapshots whether or not a review has a later twin of
-  the same priority and protection. For a twin of a restore's source, that last is only tested.
-- A drop frees precisely the copies that no other snapshot reads, and their number is the cost that
-  the catalog gave for it. A snapshot's `copies` are its pages in the side area, and its `shared`
-  ones are those that another reads too. The counts of slots in use, and of those that protected
-  snapshots read, are right too.
-- A shrink is refused exactly when it would raise the limit, or the protected snapshots wouldn't
-  fit, and then nothing changes. Otherwise it sets the limit, and gives up the snapshots that the
-  same rule names, which are none if the copies fit. It changes no live page, parts no twins, and
-  never gives up one and keeps the other. Each page of a snapshot that stays is either where it was,
-  with nothing moved onto it, or in the slot that its copy is ordered to be moved to.
-- The side area never has more slots than its limit, or a copy that no snapshot reads.
+The proofs cover four parts of the program, each by itself. That a command joins them up rightly,
+and what it prints, are only tested.
 
-These stop at the catalog's numbers. Printing them in the right columns is only tested. They also
-take an edit's pages as given: putting a shot on another page might have needed fewer copies. The
-claims on twins are about one write or shrink. Over a whole history, it's only tested that snapshots
-share every page just when no edit changed anything between them, and that a twin costs no other
-review.
+**Proved of the catalog,** which decides where every page goes (src/catalog.stet,
+src/eviction_rules.stet):
+- A new snapshot has the live pages as they stand. While it's kept, it finds each of them in exactly
+  one place, and finds no other page.
+- Before an edit overwrites a page that a snapshot needs, or a shrink cuts it off, the catalog
+  orders it copied to a slot that nothing else uses.
+- A protected snapshot is never given up or dropped. A restore keeps its source, and leaves its
+  protection as it was.
+- An edit or a shrink is refused for lack of room exactly when the protected snapshots wouldn't fit,
+  and a restore exactly on the two grounds above. A shrink is also refused if it would raise the
+  limit. A refusal changes nothing.
+- The snapshots that go are those that the rule above names. One only goes if it wouldn't fit even
+  without every unprotected one of a lower priority. If losing one of the lowest priority would make
+  room, no second one is lost. Here twins that are weighed as one count as one, and a restore's
+  source counts as protected.
+- Two snapshots count as twins exactly when they share every page. No edit or shrink gives up one
+  and keeps the other.
+- A later twin of the same priority and protection makes no difference to which other snapshots an
+  edit or a shrink keeps. For a twin of a restore's source, that's only tested.
+- A shrink sets the limit, changes no live page and parts no twins. If the copies fit, it gives up
+  no snapshot.
+- A drop frees precisely the copies that no other snapshot reads. The catalog's counts of `copies`,
+  `shared`, `frees`, pages in use and pages used by protected snapshots are right.
+- The catalog never has more slots than the limit, or a copy that no snapshot reads.
 
-**Proved of every commit** (src/pager.stet, src/commit_rules.stet):
-- It keeps each protected snapshot. Each page of a retained snapshot is either left alone, or is in
-  the commit record with the checksum that it had.
-- An edit is one commit, which holds its pages and no other live ones. A refused edit commits
-  nothing, and a change to the snapshots leaves the live pages alone.
-- A shrink is one commit too, and holds no live page. One that's refused writes nothing. The command
-  only succeeds once its copies are in place, and `side` has been cut to fit the limit and synced.
-- For the same pages, a dry run names exactly the snapshots that the write gives up, and is refused
-  exactly when the write is. It never commits, or puts an earlier edit in place.
-- Only the record's pages are written to `live` and `side`, each in its place, and the record keeps
-  them until they've all been written and synced. Meanwhile reads take them from the record.
-- Before that, a file may be cut to the size that the record says it had. And `side` may be cut
-  after the catalog's last slot. No command has another way to change those files.
-- A record that was saved decodes as the same record.
+These take an edit's pages as given. Which page a shot goes on isn't proved, and a worse choice can
+cost a snapshot or a refusal. REVIEWS.md has an import where it does.
 
-These stop at the calls that the program makes to the disk. What a kill or a power cut leaves of
-those is only tested. A copy is known by its 32-bit checksum, and not compared byte for byte.
+The rules on twins are proved for one edit or shrink at a time. Over a whole history, it's only
+tested that twins are just the snapshots with no edit between them, and that one costs no other.
+
+**Proved of saving a change** (src/pager.stet, src/commit_rules.stet). A commit is one replacement
+of the `catalog` file, and the pages that it holds wait there to be written to `live` and `side`:
+- A commit keeps each protected snapshot. Each page of a snapshot that stays is either left alone,
+  or waits in the commit with the checksum that it had.
+- An edit is one commit, which holds its pages and no other live ones. A shrink is one commit too.
+  Neither a shrink nor a change to the snapshots changes a live page.
+- An edit or a shrink that's refused commits nothing, and puts no earlier edit in place. Nor does a
+  dry run.
+- For the same pages, a dry run names exactly the snapshots that the edit gives up, and is refused
+  exactly when the edit is.
+- A shrink only succeeds once `side` has been cut to fit the limit, and the moved copies have been
+  written. That the cut is synced, and that those copies don't lengthen the file again, are only
+  tested. So the file's final size isn't proved.
+- Only waiting pages are written to `live` and `side`, each in its place. They stay in `catalog`
+  until they've all been written and synced, and meanwhile reads take them from there.
+- No command changes those two files in another way, except to cut them: `side` after the catalog's
+  last slot, and either one back to its size before the commit, just before its pages are written.
+- What's saved in `catalog` decodes as it was saved.
+
+That a commit gives up just the unprotected snapshots that the catalog chose, and that the command
+names them all, are only tested. So is what a kill or a power cut leaves, since the proofs stop at
+the program's calls to the disk. A copy is known by its 32-bit checksum, and not byte for byte.
 
 **Proved of the shot list** (src/shot_list.stet):
-- Setting or removing a shot changes no other, and no name is there twice. The list that's given to
-  be printed has every shot once, in order of name.
+- Setting or removing a shot changes no other, and no name is there twice. A full listing has every
+  shot once, in order of name.
 - Every page whose shots have changed is handed over to be written, and decodes as those shots. An
   edit that leaves a shot as it was changes no page.
 
-How an edit's fields are merged into its shot, and which page a shot goes on, are only tested.
+How an edit's fields are merged into its shot is only tested.
 
 **Proved of diffs and restores** (src/differences.stet), once both lists are loaded:
 - A diff finds each shot that it covers and that differs, once and in order of name, and no other.
   It's refused exactly when a named shot is on neither side.
 - After a restore that goes through, each shot that it covers is as in the source, and no other has
-  changed. The differences that it hands over to be printed are just those that it made. If there
-  are none, it changes no page.
+  changed. It reports just the changes that it made. If there are none, it changes no page.
 
-Turning those into rows and counts is only tested. So is that a restore removes first, and goes
-through when it should, and that a dry run's refusal has the same message as its edit's.
+It's only tested that a restore removes first, that it goes through when it should, and that a dry
+run's refusal has the same message as its edit's.
 
 **Checked as it runs:**
 - On every read, the catalog's checksum, that its snapshots find their pages, and each page against
