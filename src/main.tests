@@ -492,6 +492,37 @@ test "a catalog from another day neither hides newer shots nor lets an edit eras
   })
 }
 
+// Kills an edit just after its commit, before it has written a page.
+fn kill_after_commit(command: Str) {
+  _ = simulate(replay: "crash(Disk.write_at, 2)", () => run_command(command))
+}
+
+fn backup_of(name: Str) -> List<u8> {
+  scenarios.read_file_bytes("shots.store/{name}") else panic("the store has it")
+}
+
+test "a catalog that was backed up after a kill neither hides newer shots nor erases them"
+    with scenarios {
+  with_tool(() => {
+    for command in ["init", "set A --status layout"] { _ = ok(command) }
+    kill_after_commit("set A --status anim")
+    backup = backup_of("catalog")
+    expect backup.size > 4096 and ok("list A").contains("anim")
+
+    _ = ok("set B --status ok")
+    (newer, listing) = (backup_of("catalog"), ok("list"))
+    write_file("shots.store/catalog", backup)
+    before = store_files()
+    for command in ["list", "set C"] {
+      expect run_command(command) == failure(3, "page 0 of the live file is damaged")
+    }
+
+    expect store_files() == before
+    write_file("shots.store/catalog", newer)
+    expect ok("list") == listing
+  })
+}
+
 table Rival      | arguments: Str {
   edit_shot      | "set c --frames 5"
   read_live      | "list"
