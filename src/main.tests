@@ -814,6 +814,54 @@ test "if one file is restored from any earlier day, no shot goes missing without
   })
 }
 
+// Returns the live file in the blocks that a disk writes whole, and zeros after its end.
+fn live_blocks(store: Str) -> List<List<u8>> {
+  var live = scenarios.read_file_bytes("{store}/live") else panic("the store has it")
+  live.grow_to(8 * 4096, 0)
+  live.chunks(512).map(block => copy block)
+}
+
+test "a catalog from the day of a kill shows today's list, or is refused" (
+  earlier: Actions,
+  key: Key,
+  length: Length?,
+  later: Actions,
+) with scenarios {
+  with_tool(() => {
+    _ = ok("init")
+    var studio = Studio { limit: 256 }
+    for step, action in earlier { studio.act(action, step) }
+    _ = ok("grow 256")
+    studio.limit = 256
+    studio.act(:set(key, :short), 40)
+
+    var killed = "remove {key.name}"
+    _ = studio.shots.swap_remove(key.name)
+    if length is some(new) {
+      note = "y".repeat(new.bytes)
+      killed = "set {key.name} --frames 50 --note {note}"
+      studio.shots[key.name] = "{key.name} 50 {note}"
+    }
+
+    _ = rehearse("shots.store", killed)
+    (unwritten, written) = (live_blocks("shots.store"), live_blocks("rehearsal"))
+    kill_after_commit(killed)
+    (backup, waiting) = (backup_of("catalog"), ok("list"))
+
+    for step, action in later {
+      studio.act(action, 100 + step)
+      (today, listing) = (store_files(), ok("list"))
+
+      // If the later edits have only undone some of the killed one, it may as well be half written.
+      blocks = live_blocks("shots.store")
+      is_half_written = every at, block in blocks { block == unwritten[at] or block == written[at] }
+      write_file("shots.store/catalog", backup)
+      expect_right_or_refused(if is_half_written { waiting } else { listing })
+      for at, name in file_names { restore_file(name, today[at]) }
+    }
+  })
+}
+
 const no_differences = "0 added, 0 removed, 0 changed\n"
 
 // Between lun and mar, SH010 is changed, SH020 removed and SH030 added. SH040 stays as it is.
