@@ -28,6 +28,8 @@
 15. After a shrink that succeeds, the limit is N, and the side area takes at most N pages on disk.
 16. A shrink changes no shot in today's list, and parts no twins. One that's refused changes no byte
     of the store.
+17. Putting back one file alone never hides or erases a shot without a report, within README.md's
+    limits. A store that a kill or a power cut left opens by itself, whichever release wrote it.
 
 ## Other rules
 - Snapshots are twins if no edit changed anything between them, whichever release took them. An edit
@@ -70,6 +72,7 @@
   only the listings, diffs and restores of the snapshots that read it, whichever shots they name,
   and a shrink that has to move it.
 - A damaged store is mended by restoring a backup. There's no repair and no export.
-- A live file that's longer than the catalog says, as when only the catalog was restored, stops
-  every change and the listing of today's shots. Snapshots can still be read. An older catalog that
-  still fits the live file isn't noticed, and has the snapshots of its own day.
+- A live file that's longer than the catalog says, or doesn't match where a page is waiting, stops
+  every change and the listing of today's shots. Snapshots can still be read.
+- An earlier release reads this one's stores, except while an edit that overwrites a page is waiting.
+  It then says that the catalog is damaged, until this release's next edit or shrink.

@@ -95,6 +95,25 @@ change. With a million shots, an edit took 0.2 s, and an import of them all 1.5 
 A diff, a restore or a dry run holds two lists. That took 2 s and 700 MB with few differences, and
 up to 10 s and 2.1 GB when every field of every shot differed.
 
+## If one file is put back alone
+A `live` file that doesn't match the catalog is reported as damage. Listing today's shots or editing
+them then exits with 3 and changes nothing, so the right file can still be put back.
+
+After a kill or a power cut, an edit's pages may be waiting in `catalog`, and half written in `live`.
+One rule tells that from an old catalog: **where a page is waiting, `live` doesn't match if it has a
+readable page of shots there, with a 512-byte block that's from neither before the edit nor after
+it.** Anything else is taken as half written, and the next edit writes over it.
+
+So an old catalog isn't noticed in these cases:
+- The later edits left `live` as it was, byte for byte, or only put blocks back as they were before
+  the waiting edit. Removing a shot again, or setting it again after its removal, can do that.
+- They changed only waiting pages, and those have since become unreadable.
+- They changed only pages that the waiting edit overwrites, and an earlier release committed that
+  edit. It kept no record of what those pages held before.
+
+The store then shows the list and the snapshots of that catalog's day. The next edit or shrink may
+erase the rest, including the copies of later snapshots.
+
 ## What's proved, and what isn't
 The proofs cover four parts of the program, each by itself. That a command joins them up rightly,
 and what it prints, are only tested.
@@ -174,7 +193,8 @@ run's refusal has the same message as its edit's.
 - On every read, the catalog's checksum, that its snapshots find their pages, and each page against
   the checksum that the catalog has for it. A listing or an edit also checks that no shot is stored
   twice.
-- Before any change, or a listing of today's shots, that `live` is no longer than the catalog says.
+- Before any change, or a listing of today's shots, that `live` is no longer than the catalog says,
+  and that it matches where pages are waiting.
 - On every edit, that each page's shots fit in it. If not, the program would stop before it commits.
 
 The proofs are about calls that return, so they don't rule out such a stop, or running out of
@@ -185,7 +205,7 @@ memory.
   cuts, failing disks and commands that race, and also kill the real program.
 - That each command joins the proved parts up rightly, such as `list --at` reading the snapshot that
   was named. Generated histories of commands are compared with a plain model.
-- That a damaged or missing file is reported, that restoring one file alone loses no shot
-  unreported, and that a catalog from the first release still reads.
+- That a damaged or missing file is reported, that putting back one file alone loses no shot
+  unreported within the limits above, and that a catalog from the first release still reads.
 - That a command keeps to one store, even if its folder is swapped for another meanwhile.
 - Reading CSV, the command line and the printed tables.

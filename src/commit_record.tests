@@ -12,7 +12,9 @@ test "a record reads back, with its pending pages" {
   var record = sample()
   record.side.pages[0] = List.filled(page_size, u8(1))
   record.live.pages[0] = List.filled(page_size, u8(2))
-  expect decode(record.encode()) == record
+  var blocks = OldBlocks {}
+  if each(true, false) { blocks.add(0, List.filled(page_size, u8(3))) }
+  expect decode(record.encode(blocks)) == (record, blocks)
 }
 
 test "any changed bit or lost ending is noticed" {
@@ -36,11 +38,11 @@ const first_release_file =
 
 test "a catalog from the first release still reads, and is written back the same" {
   file = codec.from_hex(first_release_file) else panic("it's hex")
-  record = decode(file) else panic("the catalog was turned away")
+  (record, blocks) = decode(file) else panic("the catalog was turned away")
   catalog = record.catalog
   expect catalog.snapshots.map(snapshot => copy snapshot.name) == ["r2", "r3"]
   expect catalog.given_up.keys() == ["r1"]
   expect catalog.snapshots.map(snapshot => catalog.locate(snapshot)[0].place)
     == [:side(0), :live(0)]
-  expect record.encode() == file
+  expect record.encode(blocks) == file
 }

@@ -1,6 +1,7 @@
 // These tests run the real main on a simulated machine.
 import sim
 import tasks
+import ./commit_record
 import server/scenarios {
   CommandResult, check_all_or_nothing, check_concurrent, power_loss, set_disk_fault, run_command,
   start_command, write_file,
@@ -520,6 +521,69 @@ test "a catalog that was backed up after a kill neither hides newer shots nor er
     expect store_files() == before
     write_file("shots.store/catalog", newer)
     expect ok("list") == listing
+  })
+}
+
+test "a catalog from the day of a kill stops every change, and its reviews still read"
+    with scenarios {
+  // The killed edit overwrites c's page, and adds d's.
+  (later, page) = each(("set c --frames 1", 2), ("remove c", 2), ("set d --frames 1", 3))
+  with_tool(() => {
+    init_full_store()
+    reviewed = ok("list --at r2")
+    kill_after_commit("import change.csv")
+    _ = ok("priority r3 1")  // This saves the catalog again, with the edit still waiting.
+    backup = backup_of("catalog")
+    _ = ok(later)
+    write_file("shots.store/catalog", backup)
+    before = store_files()
+    for command in [
+      "list", "diff r2", "set a --dry-run", "restore r2 --all", "snapshot r4", "shrink 2",
+    ] {
+      expect run_command(command) == failure(3, "page {page} of the live file is damaged")
+    }
+
+    expect store_files() == before and ok("list --at r2") == reviewed
+  })
+}
+
+type Block = unwritten | written | garbled
+
+test "whichever blocks of a page a power cut leaves, the store opens by itself" (
+  first: Block,
+  middle: Block,
+  rest: Block,
+  is_new_page: Bool,
+  is_earlier_release: Bool,
+) with scenarios {
+  with_tool(() => {
+    for command in ["init", "set a --note {"x".repeat(2000)}"] { _ = ok(command) }
+
+    // Any mix of the two notes reads as a shot, though it's neither the old one nor the new.
+    killed = "set {if is_new_page { "b" } else { "a" }} --note {"y".repeat(2000)}"
+    (_, after) = rehearse("shots.store", killed)
+    (unwritten, written) = (live_blocks("shots.store"), live_blocks("rehearsal"))
+    kill_after_commit(killed)
+
+    var live = if is_new_page { backup_of("live") } else { [] }
+    for block in [first, middle] + List.filled(6, rest) {
+      at = live.size / 512
+      live.extend(match block {
+        :unwritten => copy unwritten[at]
+        :written => copy written[at]
+        :garbled => List.filled_by(512, i => u8(i * 37 % 256))
+      })
+    }
+
+    write_file("shots.store/live", live)
+    if is_earlier_release {
+      (record, _) = commit_record.decode(backup_of("catalog")) else panic("it was just saved")
+      write_file("shots.store/catalog", record.encode())
+    }
+
+    expect views_of("shots.store") == after
+    _ = ok(killed)
+    expect backup_of("live") == scenarios.read_file_bytes("rehearsal/live")
   })
 }
 

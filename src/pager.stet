@@ -11,6 +11,8 @@
 import io
 import ./catalog { Catalog, Location, Refusal }
 import ./commit_record { CommitRecord, Page, Pending, checksum, page_size }
+import ./old_blocks { OldBlocks }
+import ./shot_list { is_whole_page }
 import ./side_area { Move }
 import ./snapshots { Snapshot }
 
@@ -31,6 +33,7 @@ pub type Pager {
   live: io.File,
   side: io.File,
   pub readonly record: CommitRecord,
+  old_blocks: OldBlocks,
 }
 
 pub data Changes { overwritten: Map<Size, Page> = Map(), appended: List<Page> = [] }
@@ -40,7 +43,7 @@ fn Changes.is_empty(self) -> Bool { @overwritten.is_empty() and @appended.is_emp
 // `capacity` is how many pages the side area may hold.
 pub fn create(path: Path, capacity: Size) {
   // It never replaces a store's catalog, or writes a page.
-  claim before save(_, _) { last io.Folder.exists(path: "catalog") returned false }
+  claim before save(_, _, _) { last io.Folder.exists(path: "catalog") returned false }
   claim never uses files except [
     files.read,
     io.Folder.open_or_create,
@@ -61,7 +64,7 @@ pub fn create(path: Path, capacity: Size) {
     file.sync()
   }
 
-  save(folder, CommitRecord { catalog: Catalog.new(capacity) })
+  save(folder, CommitRecord { catalog: Catalog.new(capacity) }, OldBlocks {})
 }
 
 // A store that has lost its catalog still counts, but the empty files of an unfinished one don't.
@@ -77,8 +80,8 @@ pub fn open_to_read(path: Path) -> Pager {
   lock = folder.lock(shared: true)
   live = folder.open("live")
   side = folder.open("side")
-  record = load(folder)
-  Pager { folder, lock, live, side, record }
+  (record, blocks) = load(folder)
+  Pager { folder, lock, live, side, record, old_blocks: blocks }
 }
 
 pub fn open_to_write(path: Path) -> Pager {
@@ -100,48 +103,58 @@ pub fn open_to_write(path: Path) -> Pager {
 
   live = folder.open_to_write("live", create: false)
   side = folder.open_to_write("side", create: false)
-  record = load(folder)
-  check_live_size(live, record.catalog)
-  Pager { folder, lock, live, side, record }
+  (record, blocks) = load(folder)
+  check_unread_pages(live, record, blocks)
+  Pager { folder, lock, live, side, record, old_blocks: blocks }
 }
 
-fn load(folder: io.Folder) -> CommitRecord {
+fn load(folder: io.Folder) -> (CommitRecord, OldBlocks) {
   commit_record.decode(folder.read("catalog")) else fail StoreError.damaged_catalog
 }
 
-// A page is committed before it's written, so only a catalog from an earlier day knows too few. No
-// checksum covers the rest, and a checkpoint would cut them off.
-fn check_live_size(live: io.File, catalog: Catalog) {
-  if live.size() > catalog.live.size * page_size { fail StoreError.unknown_live_pages }
+// Checks the parts of the live file that no read looks at, and that a checkpoint would erase. If
+// the record is from an earlier day, they may hold newer shots.
+fn check_unread_pages(live: io.File, record: CommitRecord, blocks: OldBlocks) {
+  // A page is committed before it's written, so today's catalog knows them all.
+  if live.size() > record.catalog.live.size * page_size { fail StoreError.unknown_live_pages }
+
+  // A page that's missing or garbled has no shots to lose, and a power cut can leave one.
+  for page, contents in record.live.pages {
+    found = read_stored_page(live, page) else continue
+    if is_whole_page(found) and not blocks.could_leave(record.live, page, found) {
+      fail StoreError.damaged_page(Location { place: :live(page), checksum: checksum(contents) })
+    }
+  }
 }
 
-fn save(folder: io.Folder, record: CommitRecord) {
+fn save(folder: io.Folder, record: CommitRecord, blocks: OldBlocks) {
   claim before io.Folder.save(_, name, contents, _, durable) {
-    name == "catalog" and durable and contents == record.encode()
+    name == "catalog" and durable and contents == record.encode(blocks)
   }
 
   claim if succeeds { io.Folder.save returned _ }
 
-  folder.save("catalog", record.encode())
+  folder.save("catalog", record.encode(blocks))
 }
 
-fn Pager.commit(edit self, take record: CommitRecord) {
+fn Pager.commit(edit self, take record: CommitRecord, take blocks: OldBlocks) {
   proved require commit_record.is_safe_commit(@record, record)
   claim identical(@record, if succeeds { old record } else { old @record })
-  claim before save(folder, saved) {
+  claim before save(folder, saved, _) {
     folder.name == old @folder.name and identical(saved, old record)
   }
 
   claim if succeeds { save returned _ }
   claim never uses files except [save]
 
-  save(@folder, record) catch e { fail StoreError.commit_failed(e) }
+  save(@folder, record, blocks) catch e { fail StoreError.commit_failed(e) }
   @record = record
+  @old_blocks = blocks
 }
 
-// Returns where each live page is. It fails if the file has others too.
+// Returns where each live page is. It fails if the file has others too, or newer ones.
 pub fn Pager.locate_live(self) -> List<Location> {
-  check_live_size(@live, @record.catalog)
+  check_unread_pages(@live, @record, @old_blocks)
   @record.catalog.locate_live()
 }
 
@@ -161,9 +174,13 @@ pub fn Pager.read(self, location: Location) -> Page {
   contents
 }
 
-// Returns none if the file ends too soon.
 fn read_page(file: io.File, pending: Pending, number: Size) -> Page? {
   if pending.pages.get(number) is some(contents) { return copy contents }
+  read_stored_page(file, number)
+}
+
+// Returns none if the file ends too soon.
+fn read_stored_page(file: io.File, number: Size) -> Page? {
   Page.of(try file.read_exact(number * page_size, page_size))
 }
 
@@ -175,7 +192,7 @@ pub fn Pager.change_snapshots<T: Owned, E>(edit self, change: fn(edit Catalog) -
   var record = copy @record
   answer = change(edit record.catalog)
   proof commit_record.changing_snapshots_is_safe(@record, record)
-  @commit(record)
+  @commit(record, @old_blocks)
   answer
 }
 
@@ -224,6 +241,7 @@ pub fn Pager.write(edit self, take changes: Changes, source: Str? = none) -> Lis
   // This comes after any refusal, which then touches no file, and is the one that a dry run gives.
   @checkpoint()
   record.side.pages = @read_originals(plan.moves)
+  blocks = @read_old_blocks(checksums.keys())
   record.live.pages = take changes.overwritten
   proof commit_record.overwriting_is_safe(@record, record, checksums, plan.moves)
 
@@ -231,7 +249,7 @@ pub fn Pager.write(edit self, take changes: Changes, source: Str? = none) -> Lis
   record.append_pages(take changes.appended)
   proof commit_record.appending_is_safe(@record, overwritten, record, old changes.appended)
 
-  @commit(record)
+  @commit(record, blocks)
   plan.given_up
 }
 
@@ -258,6 +276,13 @@ fn Pager.read_originals(self, moves: [Move]) -> Map<Size, Page> {
   var copies = Map<Size, Page>()
   for move in moves { copies[move.slot] = @read(originals[move.page]) }
   copies
+}
+
+fn Pager.read_old_blocks(self, pages: [Size]) -> OldBlocks {
+  originals = @record.catalog.locate_live()
+  var blocks = OldBlocks {}
+  for page in pages { blocks.add(page, @read(originals[page])) }
+  blocks
 }
 
 // Commits a lower limit for the side area, and returns the snapshots that were given up for it.
@@ -287,7 +312,7 @@ pub fn Pager.shrink(edit self, capacity: Size) -> List<Snapshot> {
   // This comes after any refusal or damage, which then touches no file.
   @checkpoint()
   proof commit_record.shrinking_is_safe(@record, record, plan.origins)
-  @commit(record)
+  @commit(record, OldBlocks {})
   plan.given_up
 }
 
@@ -356,7 +381,7 @@ pub fn Pager.checkpoint(edit self) {
       or (file.name == old @live.name and identical(pending, old @record.live))
   }
 
-  claim before save(folder, settled) {
+  claim before save(folder, settled, _) {
     folder.name == old @folder.name
       and identical(settled.catalog, old @record.catalog)
       and has_written(old @side.name, old @record.side)
@@ -370,8 +395,9 @@ pub fn Pager.checkpoint(edit self) {
   write_pages(@side, @record.side)
   write_pages(@live, @record.live)
   settled = CommitRecord { catalog: @record.catalog }
-  save(@folder, settled)
+  save(@folder, settled, OldBlocks {})
   @record = settled
+  @old_blocks = OldBlocks {}
 }
 
 spec fn has_written(name: Text, pages: Pending) -> Bool {

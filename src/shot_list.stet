@@ -93,6 +93,11 @@ fn decode_page(contents: Page) -> ShotPage? {
   ShotPage { shots, size: at }
 }
 
+// Whether this is laid out as a page of shots, to its last byte.
+pub fn is_whole_page(contents: Page) -> Bool {
+  decode_page(contents) is some(page) and contents[page.size..].all(byte => byte == 0)
+}
+
 fn ShotPage.encode(self) -> Page {
   claim lays_out(result, @shots)
 
