@@ -1445,6 +1445,23 @@ test "a damaged page stops a shrink only if it has to be moved" with scenarios {
   })
 }
 
+test "with an old catalog, a shrink reports damage before any refusal, and erases no review"
+    with scenarios {
+  limit = each(8, 0, 9)
+  with_tool(() => {
+    for command in ["init --side-pages 8", "set A --status 1"] { _ = ok(command) }
+    (backup, reviewed) = (backup_of("catalog"), ok("list"))
+    for command in ["snapshot lun --protect", "set A --status 2"] { _ = ok(command) }
+    newer = backup_of("catalog")
+    write_file("shots.store/catalog", backup)
+    before = store_files()
+    expect run_command("shrink {limit}") == failure(3, "page 0 of the live file is damaged")
+    expect store_files() == before
+    write_file("shots.store/catalog", newer)
+    expect ok("list --at lun") == reviewed
+  })
+}
+
 test "a shrink and another command act as if one ran after the other" with scenarios {
   rival = each("list --at r4", "set b --frames 7", "protect r2", "shrink 2")
   (first, second) = each(("shrink 1", rival), (rival, "shrink 1"))
