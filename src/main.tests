@@ -878,6 +878,49 @@ test "if one file is restored from any earlier day, no shot goes missing without
   })
 }
 
+const page_changes: List<Text> = [
+  "set z", "remove a", "import z.csv", "restore r1 --all", "shrink 0", "shrink 1", "shrink 256",
+  "shrink 257",
+]
+
+const catalog_changes: List<Text> = [
+  "snapshot r4", "protect r1", "unprotect r1", "priority r1 1", "drop r1", "grow 300",
+]
+
+test "while the catalog and the live file are from different days, no command erases a page" (
+  actions: Actions,
+  is_catalog_stale: Bool,
+) with scenarios {
+  with_tool(() => {
+    _ = ok("init")
+    write_file("z.csv", "shot\nz\n")
+    var studio = Studio { limit: 256 }, backups = List<(List<u8>, List<u8>)>()
+    opening: List<Action> = [:set(:a, :short), :snapshot(:r1, true)]
+    for step, action in opening + actions {
+      backups.push_unique((backup_of("live"), backup_of("catalog")))
+      studio.act(action, step)
+    }
+
+    today = (backup_of("live"), backup_of("catalog"))
+    for backup in backups {
+      if backup.0 == today.0 { continue }
+      write_file("shots.store/live", if is_catalog_stale { today.0 } else { backup.0 })
+      write_file("shots.store/catalog", if is_catalog_stale { backup.1 } else { today.1 })
+      before = store_files()
+      for command in page_changes {
+        exit_code = run_command(command).exit_code
+        expect store_files() == before
+
+        // A restore looks for its source first.
+        expect exit_code == 3 or (command.starts_with("restore") and exit_code == 1)
+      }
+
+      for command in catalog_changes { _ = run_command(command) }
+      expect store_files()[..2] == before[..2]
+    }
+  })
+}
+
 // Returns the live file in the blocks that a disk writes whole, and zeros after its end.
 fn live_blocks(store: Str) -> List<List<u8>> {
   var live = scenarios.read_file_bytes("{store}/live") else panic("the store has it")
