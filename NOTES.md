@@ -1,8 +1,7 @@
 # Notes
 
 ## Open questions about the spec
-- What should a shrink do if the protected reviews alone don't fit? Its ticket says that reviews are
-  given up until the rest fit, but rule 2 outranks that. So it's refused with exit code 4.
+None.
 
 ## Rules that must always hold
 1. A review that is still listed shows the shot list exactly as it stood, even after a kill.
@@ -28,8 +27,9 @@
 15. After a shrink that succeeds, the limit is N, and the side area takes at most N pages on disk.
 16. A shrink changes no shot in today's list, and parts no twins. One that's refused changes no byte
     of the store.
-17. Putting back one file alone never hides or erases a shot without a report, within README.md's
-    limits. A store that a kill or a power cut left opens by itself, whichever release wrote it.
+17. Putting back one file alone never hides or erases a shot, or erases a review's copy, without a
+    report, within README.md's limits. A store that a kill or a power cut left opens by itself,
+    whichever release wrote it.
 
 ## Other rules
 - Snapshots are twins if no edit changed anything between them, whichever release took them. An edit
@@ -67,8 +67,8 @@
   the edit, and the next edit or shrink finishes it, unless that one is refused or is a dry run.
 - A command keeps to the store that it opened, even if that folder is renamed or replaced meanwhile.
   The folder may be reached through a link, but its three files can't be symbolic links.
-- A damaged catalog or a missing file stops every command. A damaged live page stops every edit, and
-  every listing that needs it, but not a shrink or the taking of a snapshot. A damaged copy stops
+- A damaged catalog or a missing file stops every command. A damaged live page stops every edit and
+  shrink, and every listing that needs it, but not the taking of a snapshot. A damaged copy stops
   only the listings, diffs and restores of the snapshots that read it, whichever shots they name,
   and a shrink that has to move it.
 - A damaged store is mended by restoring a backup. There's no repair and no export.

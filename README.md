@@ -96,8 +96,9 @@ A diff, a restore or a dry run holds two lists. That took 2 s and 700 MB with fe
 up to 10 s and 2.1 GB when every field of every shot differed.
 
 ## If one file is put back alone
-A `live` file that doesn't match the catalog is reported as damage. Listing today's shots or editing
-them then exits with 3 and changes nothing, so the right file can still be put back.
+A `live` file that doesn't match the catalog is reported as damage. A listing of today's shots, an
+edit or a shrink then exits with 3 and changes nothing, so the right file can still be put back. For
+a shrink, that comes before any refusal.
 
 After a kill or a power cut, an edit's pages may be waiting in `catalog`, and half written in `live`.
 One rule tells that from an old catalog: **where a page is waiting, `live` doesn't match if it has a
@@ -159,6 +160,7 @@ of the `catalog` file, and the pages that it holds wait there to be written to `
   dry run.
 - For the same pages, a dry run names exactly the snapshots that the edit gives up, and is refused
   exactly when the edit is.
+- A shrink reads every live page against its checksum before it writes anything or is refused.
 - A shrink only succeeds once `side` has been cut to fit the limit, and the moved copies have been
   written. That the cut is synced, and that those copies don't lengthen the file again, are only
   tested. So the file's final size isn't proved.
@@ -205,7 +207,7 @@ memory.
   cuts, failing disks and commands that race, and also kill the real program.
 - That each command joins the proved parts up rightly, such as `list --at` reading the snapshot that
   was named. Generated histories of commands are compared with a plain model.
-- That a damaged or missing file is reported, that putting back one file alone loses no shot
-  unreported within the limits above, and that a catalog from the first release still reads.
+- That a damaged or missing file is reported, that putting back one file alone loses no shot or
+  copy unreported within the limits above, and that a catalog from the first release still reads.
 - That a command keeps to one store, even if its folder is swapped for another meanwhile.
 - Reading CSV, the command line and the printed tables.

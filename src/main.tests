@@ -452,7 +452,9 @@ test "a damaged live page is never shown, or copied for a snapshot" with scenari
     init_full_store()
     damage_file("live", damage)
     before = store_files()
-    for command in ["list", "list --at r3", "import change.csv"] {
+    for command in [
+      "list", "list --at r3", "import change.csv", "shrink 2", "shrink 0", "shrink 9",
+    ] {
       expect run_command(command) == failure(3, "page {page} of the live file is damaged")
     }
 
@@ -1475,11 +1477,11 @@ test "a shrink finishes an edit that waits to be put in place, unless it's refus
   })
 }
 
-test "a damaged page stops a shrink only if it has to be moved" with scenarios {
+test "a damaged copy stops a shrink only if it has to be moved" with scenarios {
   damage = each(Damage.flipped_bit, Damage.cut_short)
   with_tool(() => {
     init_grown_store()
-    for file in ["live", "side"] { damage_file(file, damage) }
+    damage_file("side", damage)
     (before, damaged) = (store_files(), failure(3, "slot 3 of the side file is damaged"))
     expect run_command("shrink 3") == damaged and store_files() == before
     expect ok("shrink 4") == "" and run_command("list --at r4") == damaged

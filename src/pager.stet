@@ -301,6 +301,12 @@ pub fn Pager.shrink(edit self, capacity: Size) -> List<Snapshot> {
   claim if fails Refusal { Pager.commit never called and Pager.checkpoint never called }
   claim never uses files except [files.read, Pager.commit, Pager.checkpoint]
 
+  // It neither goes ahead nor is refused until the live file has been found to match the catalog.
+  claim before Catalog.shrink(_, _) { Pager.check_live returned _ }
+  claim before Pager.checkpoint(_) { Pager.check_live returned _ }
+  claim before Pager.commit(_, _, _) { Pager.check_live returned _ }
+
+  @check_live()
   var record = CommitRecord {
     catalog: @record.catalog,
     side: Pending { old_count: @record.catalog.slots.size },
@@ -314,6 +320,16 @@ pub fn Pager.shrink(edit self, capacity: Size) -> List<Snapshot> {
   proof commit_record.shrinking_is_safe(@record, record, plan.origins)
   @commit(record, OldBlocks {})
   plan.given_up
+}
+
+// Fails unless every live page is the catalog's. One from an earlier day doesn't know of the newer
+// copies, so it mustn't decide what's cut off.
+fn Pager.check_live(self) {
+  claim if succeeds {
+    every location in @record.catalog.locate_live() { Pager.read(_, location) returned _ }
+  }
+
+  for location in @locate_live() { _ = @read(location) }
 }
 
 // Returns the copy in each of the `origins`, by the slot that it goes to.
