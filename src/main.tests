@@ -265,6 +265,33 @@ test "an import is one edit, which happens whole or not at all" with scenarios {
   })
 }
 
+test "an import goes back to the first page with room, and so keeps a review" with scenarios {
+  protection = each("", "--protect")
+  with_tool(() => {
+    for command in [
+      "init --side-pages 2",
+      "set A --note {"x".repeat(2800)}",
+      "set B --note {"x".repeat(2000)}",
+      "set C --note {"x".repeat(2000)}",
+      "snapshot lun {protection}",
+      "set A --status ok",
+    ] {
+      _ = ok(command)
+    }
+
+    write_file("new.csv", "shot,note\nD,{"x".repeat(1000)}\nE,{"x".repeat(100)}\n")
+    expect ok("import new.csv") == ""
+    expect ok("diff lun") == """
+      shot  change   field   before  after
+      A     changed  status          ok
+      D     added
+      E     added
+      2 added, 0 removed, 1 changed
+
+      """
+  })
+}
+
 test "a store has to be made once, and only once" with scenarios {
   with_tool(() => {
     expect run_command("--store film set a")
