@@ -1159,6 +1159,38 @@ test "a restore removes first, and then sets shots in order of name" with scenar
   })
 }
 
+type NoteSize = Size where it <= 4000
+type Notes = List<NoteSize> where it.size <= 8
+
+test "an import or a restore leaves the pages that its changes would, made one at a time" (
+  reviewed: Notes,
+  imported: Notes,
+) with scenarios {
+  with_tool(() => {
+    var steps: List<Text> = ["init"]
+    for at, size in reviewed { steps.push("set s{at} --note '{"x".repeat(size)}'") }
+    steps.push("snapshot lun")
+    for step in steps { _ = ok(step) }
+
+    // The sheet isn't in order of name, and has shots that are new, that grow and that shrink.
+    var sheet = "shot,note\n"
+    for at, size in reverse imported {
+      sheet.add("s{at},{"y".repeat(size)}\n")
+      steps.push("set s{at} --note '{"y".repeat(size)}'")
+    }
+
+    write_file("sheet.csv", sheet)
+    _ = ok("import sheet.csv")
+    for step in steps { _ = ok("--store by-hand {step}") }
+    expect backup_of("live") == scenarios.read_file_bytes("by-hand/live")
+
+    _ = ok("restore lun --all")
+    for at in reviewed.size..imported.size { _ = ok("--store by-hand remove s{at}") }
+    for at in 0..reviewed.size { _ = ok("--store by-hand restore lun s{at}") }
+    expect backup_of("live") == scenarios.read_file_bytes("by-hand/live")
+  })
+}
+
 // Fills a side area of one page for lun, so that the next edit has to give up lun or mar.
 fn init_wrong_import() {
   header = "shot;status;artist;frames;note\n"

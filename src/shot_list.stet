@@ -197,6 +197,10 @@ fn ShotList.find_room(edit self, size: Int) -> Size {
   claim result < @pages.size and identical(@page_of, old @page_of)
   claim @pages == old @pages or @pages == old @pages + [ShotPage {}]
 
+  // It depends on the pages alone, and not on what this edit has done before.
+  claim has_room(@pages[result], size)
+  claim every page in (old @pages)[..result] { not has_room(page, size) }
+
   while @search_from < @pages.size {
     page = @pages[@search_from]
     if page.shots.is_empty() or page.size + size <= fill_size { return @search_from }

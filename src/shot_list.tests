@@ -105,3 +105,51 @@ test "the pages agree with a plain map" (steps: List<Step>) {
       == model.keys().sorted().map(name => Shot { name, note: "x".repeat(model[name]) })
   }
 }
+
+// A plain model of where shots go: each page has its shots' sizes, by name.
+fn model_put(edit pages: List<Map<Text, Int>>, name: Str, size: Int) {
+  for edit page in pages {
+    if page.swap_remove(name) is not none and 2 + page.values().sum() + size <= 4096 {
+      page[name] = size
+      return
+    }
+  }
+
+  match pages.find_where(page => page.is_empty() or 2 + page.values().sum() + size <= 3072) {
+    some(number) => pages[number][name] = size
+    none => pages.push(Map.of_pairs([(copy name, size)]))
+  }
+}
+
+test "a shot goes on the first page with room, however the changes are grouped into edits" (
+  steps: List<Step>,
+) {
+  var file = List<Page>(), list = ShotList(), model = List<Map<Text, Int>>()
+  for step in steps {
+    match step {
+      :set(key, size) => {
+        list.set(noting(key.name, size))
+        model_put(edit model, key.name, size_of(Shot { name: key.name, note: "x".repeat(size) }))
+      }
+      :remove(key) => for edit page in model {
+        if page.swap_remove(key.name) is not none { list.remove(key.name) }
+      }
+      :reload => {
+        save(list, edit file)
+        list = load(file)
+      }
+    }
+
+    expect list.pages.map(page => page.shots.map(shot => copy shot.name).sorted())
+      == model.map(page => page.keys().sorted())
+  }
+}
+
+test "a page has room up to exactly three quarters full" {
+  overhead = size_of(Shot { name: "a", note: "x".repeat(1000) }) - 1000
+  (extra, page_count) = each((0, 1), (1, 2))
+  var list = ShotList()
+  list.set(noting("a", 2000 - overhead))
+  list.set(noting("b", 3072 - 2 - 2000 - overhead + extra))
+  expect list.pages.size == page_count
+}

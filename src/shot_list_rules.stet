@@ -24,6 +24,11 @@ spec fn same_except(before: ShotList, after: ShotList, name: Str) -> Bool {
   every shot: Shot { shot.name == name or after.has(shot) == before.has(shot) }
 }
 
+// Whether an incoming shot of this size may go on the page.
+spec fn has_room(page: ShotPage, size: Int) -> Bool {
+  page.shots.is_empty() or 4 * (page.size + size) <= 3 * page_size
+}
+
 // How a page with these shots begins.
 spec fn layout(shots: [Shot]) -> [u8] {
   big_endian_bytes(shots.size, header_size) + shots.flat_map(shot => bytes.written(shot))
