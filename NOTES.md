@@ -30,6 +30,7 @@ None.
 17. Putting back one file alone never hides or erases a shot, or erases a review's copy, without a
     report, within README.md's limits. A store that a kill or a power cut left opens by itself,
     whichever release wrote it.
+18. A shot's page doesn't depend on whether it came by `set`, `import` or `restore`.
 
 ## Other rules
 - Snapshots are twins if no edit changed anything between them, whichever release took them. An edit
@@ -44,8 +45,8 @@ None.
   the files can't be opened for writing. It can't foresee a write that fails, as on a full disk.
 - A shot has just its five fields, and a status is free text.
 - A shot has to fit in one page, which allows about 4,000 bytes for all its fields.
-- A new shot goes on the first page with room, as does one that has outgrown its own, even where
-  that costs a copy, a review or a refusal. More pages would make every later review dearer.
+- A shot goes on the first page with room even where that costs a review or a refusal. More pages
+  would make every later review dearer.
 - Names are compared and sorted byte for byte. They can't be blank, have a space at either end or
   hold a control character.
 - Costs are in whole pages. An edit that changes nothing costs none.

@@ -85,6 +85,12 @@ one that also holds the pages to be written. Only then are `side` and `live` cha
 pages dropped from `catalog`. So a large edit briefly needs disk room beyond the side area, and a
 backup needs all three files from a moment when no command is running. Restore them together too.
 
+A shot stays on its page for as long as it fits there. One that's new, or has outgrown its page, goes
+on the first page with room, even where that costs a copy. A page has room for it if it's empty, or
+would be at most three quarters full. An import or a restore puts each shot where it would go if its
+changes were made one at a time, in the same order. An import follows its rows. A restore removes
+first, and then goes in order of name.
+
 A shrink moves the copies that lie past the new limit into free slots. It commits them in the same
 way, and only then cuts `side`. So it briefly needs disk room for those copies, and twice that in
 memory. Halving a side area of 2.9 GB, with every copy that was left to be moved, took 6 s and
@@ -144,8 +150,7 @@ src/eviction_rules.stet):
   `shared`, `frees`, pages in use and pages used by protected snapshots are right.
 - The catalog never has more slots than the limit, or a copy that no snapshot reads.
 
-These take an edit's pages as given. Which page a shot goes on isn't proved, and a worse choice can
-cost a snapshot or a refusal. REVIEWS.md has an import where it does.
+These take an edit's pages as given.
 
 The rules on twins are proved for one edit or shrink at a time. Over a whole history, it's only
 tested that twins are just the snapshots with no edit between them, and that one costs no other.
@@ -179,8 +184,12 @@ the program's calls to the disk. A copy is known by its 32-bit checksum, and not
   shot once, in order of name.
 - Every page whose shots have changed is handed over to be written, and decodes as those shots. An
   edit that leaves a shot as it was changes no page.
+- A shot that's new, or leaves its page, goes on the first page with room, going by the count of
+  bytes that's kept for each page.
 
-How an edit's fields are merged into its shot is only tested.
+It's only tested that those counts are right, that a shot stays where it still fits, and so that an
+import or a restore leaves the same pages as single edits. So is how an edit's fields are merged into
+its shot.
 
 **Proved of diffs and restores** (src/differences.stet), once both lists are loaded:
 - A diff finds each shot that it covers and that differs, once and in order of name, and no other.

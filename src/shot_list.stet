@@ -8,6 +8,7 @@ part shot_list_rules
 import bytes
 import ./commit_record { Page, page_size }
 import ./pager { Changes }
+import ./rooms { Rooms, no_room }
 import ./shot { Edit, Shot }
 
 const header_size = 2
@@ -20,16 +21,23 @@ pub type ListError = no_such_shot(Text) | too_large(Text) | unreadable_page(Size
 
 type ShotPage { shots: List<Shot> = [], size: Int = header_size, is_changed: Bool = false }
 
+// Returns the size of the largest incoming shot that may go on this page.
+fn ShotPage.room(self) -> Int {
+  if @shots.is_empty() { max_shot_size } else { fill_size - @size }
+}
+
 pub type ShotList {
   pages: List<ShotPage> = [],
   page_of: Map<Text, Size> = Map(),
   stored_pages: Size = 0,
   // The shots that each stored page had when it was loaded.
   loaded: ProofOnly<List<List<Shot>>> = proof_only([]),
-  // The search for room resumes here, so that a long import doesn't go over full pages again.
-  search_from: Size = 0,
+  rooms: Rooms = Rooms(),
 }
-  claim @search_from <= @pages.size
+  // `rooms` is never out of date.
+  claim every number: Int {
+    @rooms.of(number) == (@pages.get(number)?.room() else no_room)
+  }
 
   // Each shot is on just one page, and `page_of` knows which.
   claim is_index(@page_of, @pages)
@@ -64,6 +72,7 @@ pub fn ShotList.with_page(take self, contents: Page) -> ShotList {
   }
 
   @loaded = proof_only(@loaded + [page.shots])
+  @rooms.set(number, page.room())
   @pages.push(page)
   @stored_pages = @pages.size
   self
@@ -159,6 +168,12 @@ pub fn ShotList.put(edit self, take shot: Shot) {
   claim if fails { size_of(old shot) > max_shot_size }
   claim if fails or (old self).has(old shot) { identical(self, old self) }
 
+  // A shot that's new, or leaves its page, goes on the first page with room.
+  claim if @page_of.get(old shot.name) is some(now) and (old @page_of).get(old shot.name) != now {
+    (now == old @pages.size or has_room((old @pages)[now], size_of(old shot)))
+      and every page in (old @pages)[..now] { not has_room(page, size_of(old shot)) }
+  }
+
   if @get(shot.name) == shot { return }
   size = size_of(shot)
   if size > max_shot_size { fail ListError.too_large(shot.name) }
@@ -176,6 +191,7 @@ pub fn ShotList.put(edit self, take shot: Shot) {
   page.shots.push(shot)
   page.size += size
   page.is_changed = true
+  @rooms.set(number, page.room())
 }
 
 pub fn ShotList.remove(edit self, name: Str) {
@@ -190,10 +206,12 @@ pub fn ShotList.remove(edit self, name: Str) {
   at = page.shots.find_where(shot => shot.name == name) else panic("page_of knows each shot's page")
   page.size -= size_of(page.shots.remove(at))
   page.is_changed = true
+  @rooms.set(number, page.room())
 }
 
-// Returns the number of a page with room for a new shot, and adds a page if it has to.
-fn ShotList.find_room(edit self, size: Int) -> Size {
+// Returns the number of the first page with room for an incoming shot, and adds one if it has to.
+fn ShotList.find_room(edit self, size: Size) -> Size {
+  proved require size <= max_shot_size
   claim result < @pages.size and identical(@page_of, old @page_of)
   claim @pages == old @pages or @pages == old @pages + [ShotPage {}]
 
@@ -201,14 +219,11 @@ fn ShotList.find_room(edit self, size: Int) -> Size {
   claim has_room(@pages[result], size)
   claim every page in (old @pages)[..result] { not has_room(page, size) }
 
-  while @search_from < @pages.size {
-    page = @pages[@search_from]
-    if page.shots.is_empty() or page.size + size <= fill_size { return @search_from }
-    @search_from += 1
-  }
-
+  if @rooms.first_with(size) is some(number) { return number }
+  number = @pages.size
   @pages.push(ShotPage {})
-  @search_from
+  @rooms.set(number, @pages[number].room())
+  number
 }
 
 // Returns the pages that the edits have changed or added.
