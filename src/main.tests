@@ -1,10 +1,11 @@
 // These tests run the real main on a simulated machine.
+import file_details
 import sim
 import tasks
 import ./commit_record
 import server/scenarios {
-  CommandResult, check_all_or_nothing, check_concurrent, power_loss, set_disk_fault, run_command,
-  start_command, write_file,
+  CommandResult, HostProcess, check_all_or_nothing, check_concurrent, power_loss, set_disk_fault,
+  run_command, start_command, write_file,
 }
 
 fn with_tool(scene: fn()) { scenarios.run(main, autostart: false, scene) }
@@ -639,6 +640,76 @@ test "no edit is lost when several coordinators write at once" with scenarios {
     _ = ok("init")
     _ = simulate(only: [], () => tasks.map_index(3, number => ok("set s{number}")))
     expect ok("list").lines().size == 4
+  })
+}
+
+const every_listing: List<Text> = ["list", "list --at r2", "diff r2", "snapshots"]
+
+// Holds the store as a command that's under way does, until the result is dropped.
+fn hold_store(is_listing: Bool) -> io.Lock { io.lock("shots.store/", shared: is_listing) }
+
+// Starts a command, and gives it time to end or to begin its wait.
+fn start_and_pause(command: Str) -> HostProcess {
+  process = start_command(command)
+  scenarios.wait(200ms)
+  process
+}
+
+test "a command that changes the store waits for no listing that came after it" with scenarios {
+  change = each(page_changes + catalog_changes + ["set z --dry-run", "restore r1 --all --dry-run"])
+  with_tool(() => {
+    init_full_store()
+    write_file("z.csv", "shot\nz\n")
+    (expected, _) = rehearse("shots.store", change)
+
+    under_way = hold_store(is_listing: true)
+    waiting = start_and_pause(change)
+    later = every_listing.map(listing => start_and_pause(listing))
+    expect waiting.exit_code() is none and later.all(listing => listing.exit_code() is none)
+
+    _ = take under_way
+    expect waiting.wait_for_exit(1s) == expected.exit_code
+    for at, listing in later {
+      expect listing.wait_for_exit(1s) == 0
+      if every_listing[at] != "snapshots" { expect listing.stdout() == ok(every_listing[at]) }
+    }
+  })
+}
+
+test "a listing waits for one edit, however many more are waiting" with scenarios {
+  with_tool(() => {
+    _ = ok("init")
+    under_way = hold_store(is_listing: false)
+    edits = List.filled_by(3, number => start_and_pause("set s{number}"))
+    listing = start_and_pause("list")
+    _ = take under_way
+    expect listing.wait_for_exit(1s) == 0 and listing.stdout().lines().size <= 2
+    expect edits.all(change => change.wait_for_exit(1s) == 0) and ok("list").lines().size == 4
+  })
+}
+
+test "listings run side by side, and a command that's killed while it waits holds nobody up"
+    with scenarios {
+  with_tool(() => {
+    init_full_store()
+    _under_way = hold_store(is_listing: true)
+    for change in ["set a", "drop r1"].map(command => start_and_pause(command)) {
+      change.signal(:kill)
+    }
+
+    for listing in every_listing { expect start_and_pause(listing).exit_code() == 0 }
+    expect start_and_pause("init").exit_code() == 1
+  })
+}
+
+test "a store that's read-only can be listed" with scenarios {
+  with_tool(() => {
+    init_full_store()
+    before = every_listing.map(listing => ok(listing))
+    for name in file_names { file_details.chmod("shots.store/{name}", 0o444) }
+    file_details.chmod("shots.store", 0o555)
+    expect every_listing.map(listing => ok(listing)) == before
+    expect run_command("set z").exit_code == 3
   })
 }
 

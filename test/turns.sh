@@ -1,5 +1,5 @@
 #!/bin/sh
-# Edits 20,000 shots in the built program while eight loops list them.
+# Edits and lists 20,000 shots in the built program, among loops of listings, of edits, and of both.
 set -eu
 
 { echo shot,status; seq -f 'SH%g,layout' 20000; } > shots.csv
@@ -25,6 +25,15 @@ for status in 1 2 3 4 5; do promptly set SH1 --status "$status"; done
 promptly remove SH2 --dry-run
 promptly snapshot lun
 promptly shrink 8
+stop_loops
+
+start_loops '"$PROGRAM" set "SH$$" --frames $n'
+for try in 1 2 3 4 5; do promptly list; done
+start_loops '"$PROGRAM" list'
+for status in 1 2 3; do
+  promptly set SH1 --status "$status"
+  promptly list
+done
 stop_loops
 
 [ ! -e failed ]
