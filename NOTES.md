@@ -31,6 +31,7 @@ None.
     report, within README.md's limits. A store that a kill or a power cut left opens by itself,
     whichever release wrote it.
 18. A shot's page doesn't depend on whether it came by `set`, `import` or `restore`.
+19. Steady listings never shut out an edit, nor steady edits a listing.
 
 ## Other rules
 - Snapshots are twins if no edit changed anything between them, whichever release took them. An edit
@@ -66,6 +67,8 @@ None.
 - A listing shows a line break or another control character in a field as �. Times are in UTC.
 - If an edit is committed but can't be put in place, the command warns and exits with 0. Reads show
   the edit, and the next edit or shrink finishes it, unless that one is refused or is a dry run.
+- A change that's killed while it waits holds nobody up. One that's only suspended, as by Ctrl-Z,
+  keeps its place. An earlier release's commands still take turns, but its listings don't give way.
 - A command keeps to the store that it opened, even if that folder is renamed or replaced meanwhile.
   The folder may be reached through a link, but its three files can't be symbolic links.
 - A damaged catalog or a missing file stops every command. A damaged live page stops every edit and

@@ -46,10 +46,14 @@ Build it with `stet release -o out/shots`, and put that folder on your PATH.
     0 added, 1 removed, 1 changed
     would give up mar to make room
 
-The store is the folder `shots.store`, or the one that `--store DIR` names. Commands that run at the
-same time take turns. The exit code is 1 for a request that's refused, 2 for a wrong command line,
-3 for a file that's damaged or can't be read or written, and 4 if the snapshots that have to stay
-leave no room.
+The store is the folder `shots.store`, or the one that `--store DIR` names. The exit code is 1 for a
+request that's refused, 2 for a wrong command line, 3 for a file that's damaged or can't be read or
+written, and 4 if the snapshots that have to stay leave no room.
+
+Commands that run at the same time take turns. Listings and diffs run side by side, and work on a
+read-only store. A dry run, or a command that changes the store, waits for the listings under way,
+and later ones wait for it. If several changes are waiting, they go in no set order, and the listings
+that are waiting get their turn in between.
 
 Names are the same only if they're the same byte for byte. Beware that é can be written as one
 character, or as an e and a separate accent. The two look alike, but name different shots or
@@ -212,8 +216,9 @@ The proofs are about calls that return, so they don't rule out such a stop, or r
 memory.
 
 **Only tested:**
-- That changes are whole and lasting, and that commands take turns. The tests simulate kills, power
-  cuts, failing disks and commands that race, and also kill the real program.
+- That changes are whole and lasting, and that commands take turns and shut no other out. The tests
+  simulate kills, power cuts, failing disks and commands that race, and also kill the real program
+  and run it among steady listings and edits.
 - That each command joins the proved parts up rightly, such as `list --at` reading the snapshot that
   was named. Generated histories of commands are compared with a plain model.
 - That a damaged or missing file is reported, that putting back one file alone loses no shot or

@@ -14,6 +14,8 @@ import ./spreadsheet { BadSheet }
 claim never uses files except [
   files.read,
   io.Folder.lock,
+  io.File.lock,
+  io.File.unlock,
   pager.create,
   pager.open_to_write,
   pager.Pager.commit,

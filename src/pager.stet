@@ -15,6 +15,7 @@ import ./old_blocks { OldBlocks }
 import ./shot_list { is_whole_page }
 import ./side_area { Move }
 import ./snapshots { Snapshot }
+import ./turns { Turn }
 
 pub type StoreError =
   | missing
@@ -25,11 +26,11 @@ pub type StoreError =
   | commit_failed(io.Error)  // The new record may have replaced the old one all the same.
   | unfinished_shrink(io.Error, given_up: List<Snapshot>)  // It's committed, but not in place.
 
-// An open store. It holds the folder's lock until it's dropped. It keeps the open folder and not
+// An open store. It holds its turn until it's dropped. It keeps the open folder and not
 // its path, which may come to name another store.
 pub type Pager {
   folder: io.Folder,
-  lock: io.Lock,
+  turn: Turn,
   live: io.File,
   side: io.File,
   pub readonly record: CommitRecord,
@@ -54,6 +55,9 @@ pub fn create(path: Path, capacity: Size) {
   ]
 
   folder = io.Folder.open_or_create(path)
+
+  // Listings could keep it waiting for the lock, but only in a store that's already there.
+  if folder.exists("catalog") { fail StoreError.exists }
   _lock = folder.lock()
   if folder.exists("catalog") { fail StoreError.exists }
 
@@ -77,11 +81,11 @@ fn has_store(path: Path) -> Bool {
 pub fn open_to_read(path: Path) -> Pager {
   if not has_store(path) { fail StoreError.missing }
   folder = io.Folder.open_to_read(path)
-  lock = folder.lock(shared: true)
+  turn = turns.wait_to_read(folder)
   live = folder.open("live")
   side = folder.open("side")
   (record, blocks) = load(folder)
-  Pager { folder, lock, live, side, record, old_blocks: blocks }
+  Pager { folder, turn, live, side, record, old_blocks: blocks }
 }
 
 pub fn open_to_write(path: Path) -> Pager {
@@ -89,13 +93,15 @@ pub fn open_to_write(path: Path) -> Pager {
     files.read,
     io.Folder.open_to_edit,
     io.Folder.lock,
+    io.File.lock,
+    io.File.unlock,
     io.Folder.sync,
     io.Folder.open_to_write,
   ]
 
   if not has_store(path) { fail StoreError.missing }
   folder = io.Folder.open_to_edit(path)
-  lock = folder.lock()
+  turn = turns.wait_to_write(folder)
 
   // The last writer may have been killed before its record was durable. If pages were written on
   // the strength of it, a power cut could bring back an older record that they don't match.
@@ -105,7 +111,7 @@ pub fn open_to_write(path: Path) -> Pager {
   side = folder.open_to_write("side", create: false)
   (record, blocks) = load(folder)
   check_unread_pages(live, record, blocks)
-  Pager { folder, lock, live, side, record, old_blocks: blocks }
+  Pager { folder, turn, live, side, record, old_blocks: blocks }
 }
 
 fn load(folder: io.Folder) -> (CommitRecord, OldBlocks) {
