@@ -293,6 +293,22 @@ test "an import goes back to the first page with room, and so keeps a review" wi
   })
 }
 
+test "two sheets that were joined are refused at the second header" with scenarios {
+  sheet = each(
+    "shot,status\nF,anim\nshot,artist\nA,Léo\n",
+    "\u{feff}shot;status\r\nF;anim\r\n\u{feff}status;shot\r\nlayout;G\r\n",
+  )
+  with_tool(() => {
+    _ = ok("init")
+    write_file("joined.csv", sheet)
+    expect_refused(
+      "import joined.csv",
+      1,
+      "line 3: this is a second header. Import each sheet by itself",
+    )
+  })
+}
+
 test "a store has to be made once, and only once" with scenarios {
   with_tool(() => {
     expect run_command("--store film set a")
