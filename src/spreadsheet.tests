@@ -65,3 +65,60 @@ test "what a spreadsheet exports is read back, whatever its cells hold" (rows: L
   start = each("", "\u{feff}", "\u{feff}\r\n")
   expect read_edits("{start}{writer.take_text()}") == edits
 }
+
+type Column = status | artist | frames | note
+type Quoting = bare | quoted
+type Separator = comma | semicolon | tab | bar
+
+// A sheet as some program exports it. The column of shots comes after `before` of the others.
+data Sheet {
+  others: Set<Column>,
+  before: u8,
+  separator: Separator,
+  quoting: Quoting,
+  has_mark: Bool,
+  has_cr: Bool,
+  row_count: LineCount,
+}
+
+// Its shots' names begin with `prefix`, and its other cells are all 1.
+fn exported(sheet: Sheet, prefix: Str) -> Text {
+  var names = sheet.others.map(column => copy column.name)
+  names.insert(sheet.before % (names.size + 1), "shot")
+  rows = [names] + List.filled_by(sheet.row_count, number => {
+    names.map(name => if name == "shot" { "{prefix}{number}" } else { "1" })
+  })
+
+  separator = [",", ";", "\t", "|"][Int(sheet.separator)]
+  quote = if sheet.quoting is :quoted { "\"" } else { "" }
+  var text = if sheet.has_mark { "\u{feff}" } else { "" }
+  for row in rows {
+    text.add(row.map(cell => "{quote}{cell}{quote}").join(separator))
+    text.add(if sheet.has_cr { "\r\n" } else { "\n" })
+  }
+
+  text
+}
+
+test "any two sheets that are joined are refused at the second header" (
+  first: Sheet,
+  second: Sheet,
+) {
+  (top, bottom) = (exported(first, "A"), exported(second, "B"))
+  expect read_edits(top).size == first.row_count and read_edits(bottom).size == second.row_count
+  expect read_edits(top + bottom) fails BadSheet {
+    line: first.row_count + 2,
+    problem: "this is a second header. Import each sheet by itself",
+  }
+}
+
+test "a row that's only partly like a header is a shot" {
+  (row, name, status) = each(
+    ("shot,ok", "shot", "ok"),
+    ("shot,", "shot", ""),
+    ("note,status", "note", "status"),
+    ("Shot,status", "Shot", "status"),
+    ("a,\"b\nshot,status\n\"", "a", "b\nshot,status\n"),
+  )
+  expect read_edits("shot,status\n{row}\n") == [Edit { name, fields: Fields { status } }]
+}
