@@ -63,7 +63,8 @@ None.
 - A number of pages above 2^56 is a wrong command line, for `shrink` as for `init` and `grow`.
 - An import never removes a shot. A column that's left out leaves that field alone, and an empty
   cell clears it. An unknown column or a shot that's listed twice refuses the whole file. Its cells
-  may be separated by commas, semicolons, tabs or bars, whichever its header has.
+  may be separated by commas, semicolons, tabs or bars, whichever its header has. A second header
+  is noticed even if it has another separator, or another number of columns.
 - A listing shows a line break or another control character in a field as �. Times are in UTC.
 - If an edit is committed but can't be put in place, the command warns and exits with 0. Reads show
   the edit, and the next edit or shrink finishes it, unless that one is refused or is a dry run.

@@ -55,6 +55,10 @@ read-only store. A dry run, or a command that changes the store, waits for the l
 and later ones wait for it. If several changes are waiting, they go in no set order, and the listings
 that are waiting get their turn in between.
 
+An import takes one sheet. A later row is a second header if one of its cells is `shot` and every
+cell is a column's name, ignoring a byte-order mark. That refuses the whole file, and the message
+gives the line. A row such as `shot,ok` is still a shot.
+
 Names are the same only if they're the same byte for byte. Beware that é can be written as one
 character, or as an e and a separate accent. The two look alike, but name different shots or
 snapshots.

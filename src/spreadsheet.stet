@@ -18,8 +18,9 @@ fn read_rows(text: Str) -> List<Edit> {
   var reader = csv.named_reader(text, separator_of(text))
   check_header(reader.names)
 
+  lines = text.lines()
   var edits = List<Edit>(), seen = Set<Text>()
-  while reader.next() {
+  while next_row(edit reader, lines) {
     if reader.row.all(cell => cell.is_blank()) { continue }
     change = read_row(reader)
     if seen.has(change.name) {
@@ -31,6 +32,34 @@ fn read_rows(text: Str) -> List<Edit> {
   }
 
   edits
+}
+
+// A second header comes from another sheet, so it may not even parse as a row of this one.
+fn next_row(edit reader: csv.Reader, lines: [Str]) -> Bool {
+  has_row = reader.next() catch error {
+    refuse_header(lines, error.line)
+    fail error
+  }
+
+  if has_row { refuse_header(lines, reader.line) }
+  has_row
+}
+
+fn refuse_header(lines: [Str], line: Int) {
+  if lines.get(line - 1) is some(text) and is_header(text) {
+    fail BadSheet { line, problem: "this is a second header. Import each sheet by itself" }
+  }
+}
+
+// Reads the line as if a sheet began there, with its own separator and byte-order mark.
+fn is_header(line: Str) -> Bool {
+  // No column's name has a digit. This spares most rows a second parse.
+  if not line.contains("shot") or line.bytes.any(byte => byte.is_digit()) { return false }
+
+  var reader = csv.reader(line, separator_of(line))
+  _ = reader.next() catch _ { return false }
+  names = reader.row.map(cell => copy cell.trim_prefix("\u{feff}"))
+  names.has("shot") and names.all(name => columns.has(name))
 }
 
 // French spreadsheets use semicolons. No column's name holds a separator, so the header settles it,
