@@ -293,6 +293,29 @@ test "an import goes back to the first page with room, and so keeps a review" wi
   })
 }
 
+test "one import can change a shot and fill its page, beside a protected review" with scenarios {
+  with_tool(() => {
+    (a, b) = ("x".repeat(2800), "x".repeat(2000))
+    write_file("abc.csv", "shot,note\nA,{a}\nB,{b}\nC,{b}\n")
+    write_file(
+      "new.csv",
+      "shot,status,note\nA,ok,{a}\nD,,{"x".repeat(1000)}\nE,,{"x".repeat(100)}\n",
+    )
+    for command in [
+      "init --side-pages 2",
+      "import abc.csv",
+      "snapshot lun --protect",
+      "import new.csv",
+    ] {
+      expect ok(command) == ""
+    }
+
+    expect ok("diff lun").ends_with("2 added, 0 removed, 1 changed\n")
+    write_file("shots.store/live", "not the live file\n")
+    expect run_command("shrink 2") == failure(3, "page 0 of the live file is damaged")
+  })
+}
+
 test "two sheets that were joined are refused at the second header" with scenarios {
   sheet = each(
     "shot,status\nF,anim\nshot,artist\nA,Léo\n",
