@@ -120,11 +120,13 @@ readable page of shots there, with a 512-byte block that's from neither before t
 it.** Anything else is taken as half written, and the next edit writes over it.
 
 So an old catalog isn't noticed in these cases:
-- The later edits left `live` as it was, byte for byte, or only put blocks back as they were before
-  the waiting edit. Removing a shot again, or setting it again after its removal, can do that.
-- They changed only waiting pages, and those have since become unreadable.
-- They changed only pages that the waiting edit overwrites, and an earlier release committed that
-  edit. It kept no record of what those pages held before.
+- `live` is again as that catalog describes it, byte for byte. Either the later edits were undone, or
+  there was just one, which was still waiting in the catalog that was replaced, and is lost with it.
+- The later edits only undid the old catalog's waiting edit, or whole blocks of it, as by setting a
+  shot just as it was before that edit removed it.
+- They changed only its waiting pages, and those have since become unreadable.
+- They changed only pages that its waiting edit overwrites, and an earlier release committed that
+  edit, so there's no record of what those pages held before.
 
 The store then shows the list and the snapshots of that catalog's day. The next edit or shrink may
 erase the rest, including the copies of later snapshots.

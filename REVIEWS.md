@@ -1,4 +1,6 @@
 # Reviews
+The three bugs below have since been fixed, as have the shrink with an older catalog and the joined
+CSV files. README.md now gives the rule for a page's room. The owner has left the other points as built.
 
 ## 2027-01-08, at ae6c910
 One bug was found. `shrink` met its ticket in all that was tried, and no retained review ever read
