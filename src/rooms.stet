@@ -27,19 +27,11 @@ pub fn Rooms.set(edit self, page: Size, room: Int) {
     @of(other) == if other == page { room } else { (old self).of(other) }
   }
 
-  while page >= @levels[0].size {
-    invariant every other: Int { @of(other) == (old self).of(other) }
+  while page >= @levels[0].size { @double() }
 
-    @double()
-  }
-
-  spec before = @levels
   @levels[0][page] = room
   var changed = page
   for depth in 1..@levels.size {
-    invariant @levels.size == before.size and changed < @levels[depth - 1].size
-    invariant every at, level in @levels { level.size == before[at].size }
-    invariant @levels[0] == before[0].with_item_at(page, room)
     invariant every above in 1..@levels.size {
       every at, most in @levels[above] {
         most == larger_of_pair(@levels[above - 1], at) or (above == depth and at == changed / 2)
@@ -68,7 +60,6 @@ pub fn Rooms.first_with(self, size: Size) -> Size? {
   var depth = @levels.size - 1
   var at = if @levels[depth][0] >= size { 0 } else { 1 }
   while depth > 0 {
-    invariant 0 <= depth < @levels.size and 0 <= at <= @levels[depth].size
     invariant every earlier in 0..at { @levels[depth][earlier] < size }
     invariant at == @levels[depth].size or @levels[depth][at] >= size
 
