@@ -11,7 +11,7 @@ import ./spreadsheet
 
 // Returns where a snapshot's pages are, or today's if it's none.
 fn locate(store: Pager, snapshot: Name?) -> List<Location> {
-  catalog = store.record.catalog
+  catalog = store.catalog()
   match snapshot {
     some(name) => catalog.locate(catalog.snapshots[catalog.find(name)])
     none => store.locate_live()
@@ -102,7 +102,7 @@ pub fn import_shots(folder: Path, is_dry_run: Bool, file: Path) -> Text {
 
 pub fn list_snapshots(folder: Path) -> Text {
   store = pager.open_to_read(folder)
-  reports.snapshot_table(store.record.catalog)
+  reports.snapshot_table(store.catalog())
 }
 
 pub fn change_snapshots<E>(folder: Path, change: fn(edit Catalog) fails E) -> Text {

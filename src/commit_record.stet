@@ -1,10 +1,9 @@
-// The contents of the catalog file. Replacing that file is what commits a change.
+// What a commit records: the new catalog, and the pages that have yet to be written.
 part commit_rules
 
 import bytes { Bytes }
 import crc
 import ./catalog { Catalog, Location, Place }
-import ./old_blocks { OldBlocks }
 import ./side_area { Move }
 import ./snapshots { Id }
 
@@ -18,7 +17,7 @@ pub data Pending { old_count: Size = 0, pages: Map<Size, Page> = Map() }
 
 pub data CommitRecord { catalog: Catalog, side: Pending = Pending {}, live: Pending = Pending {} }
 
-CommitRecord is Bytes { is_saved = true }
+pub CommitRecord is Bytes { is_saved = true }
 
 pub fn checksum(contents: [u8]) -> u32 { crc.crc32c(0, contents) }
 
@@ -37,33 +36,4 @@ pub fn CommitRecord.append_pages(edit self, take pages: List<Page>) {
     @catalog.append(checksum(contents))
     @live.pages[page] = contents
   }
-}
-
-// The file has the record, any old blocks, and then a checksum. The blocks aren't a field of the
-// record, so that earlier releases can read the file whenever no edit is pending.
-pub fn CommitRecord.encode(self, blocks: OldBlocks = OldBlocks {}) -> List<u8> {
-  var encoded = bytes.encode(self)
-  if not blocks.by_page.is_empty() { bytes.encode_to(blocks, edit encoded) }
-  encoded.put_be32(checksum(encoded))
-  encoded
-}
-
-// Returns none if the file is damaged.
-pub fn decode(file: [u8]) -> (CommitRecord, OldBlocks)? {
-  claim if result is not none {
-    file.size >= 4 and file.be32(file.size - 4) == checksum(file[..file.size - 4])
-  }
-
-  end = file.size - 4
-  expected = try file.be32(end)
-  if checksum(file[..end]) != expected { return none }
-
-  var at = 0
-  record = try bytes.try_decode_at<CommitRecord>(file[..end], edit at)
-  (record, if at == end { OldBlocks {} } else { try bytes.try_decode<OldBlocks>(file[at..end]) })
-}
-
-// Whatever is committed can be loaded again.
-pub proof fn record_reads_back(record: CommitRecord, blocks: OldBlocks) {
-  claim decode(record.encode(blocks)) == (record, blocks)
 }

@@ -2,7 +2,7 @@
 import file_details
 import sim
 import tasks
-import ./commit_record
+import ./catalog_file
 import server/scenarios {
   CommandResult, HostProcess, check_all_or_nothing, check_concurrent, power_loss, set_disk_fault,
   run_command, start_command, write_file,
@@ -646,8 +646,9 @@ test "whichever blocks of a page a power cut leaves, the store opens by itself" 
 
     write_file("shots.store/live", live)
     if is_earlier_release {
-      (record, _) = commit_record.decode(backup_of("catalog")) else panic("it was just saved")
-      write_file("shots.store/catalog", record.encode())
+      var saved = catalog_file.decode(backup_of("catalog")) else panic("it was just saved")
+      saved.old_blocks.by_page.clear()
+      write_file("shots.store/catalog", saved.encode())
     }
 
     expect views_of("shots.store") == after

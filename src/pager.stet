@@ -10,6 +10,7 @@
 // A shrink commits the copies that it moves in the same way, and only then is the side file cut.
 import io
 import ./catalog { Catalog, Location, Refusal }
+import ./catalog_file { CatalogFile }
 import ./commit_record { CommitRecord, Page, Pending, checksum, page_size }
 import ./old_blocks { OldBlocks }
 import ./shot_list { is_whole_page }
@@ -28,14 +29,9 @@ pub type StoreError =
 
 // An open store. It holds its turn until it's dropped. It keeps the open folder and not
 // its path, which may come to name another store.
-pub type Pager {
-  folder: io.Folder,
-  turn: Turn,
-  live: io.File,
-  side: io.File,
-  pub readonly record: CommitRecord,
-  old_blocks: OldBlocks,
-}
+pub type Pager { folder: io.Folder, turn: Turn, live: io.File, side: io.File, saved: CatalogFile }
+
+pub fn Pager.catalog(self) -> read Catalog { @saved.record.catalog }
 
 pub data Changes { overwritten: Map<Size, Page> = Map(), appended: List<Page> = [] }
 
@@ -44,7 +40,7 @@ fn Changes.is_empty(self) -> Bool { @overwritten.is_empty() and @appended.is_emp
 // `capacity` is how many pages the side area may hold.
 pub fn create(path: Path, capacity: Size) {
   // It never replaces a store's catalog, or writes a page.
-  claim before save(_, _, _) { last io.Folder.exists(path: "catalog") returned false }
+  claim before save(_, _) { last io.Folder.exists(path: "catalog") returned false }
   claim never uses files except [
     files.read,
     io.Folder.open_or_create,
@@ -68,7 +64,7 @@ pub fn create(path: Path, capacity: Size) {
     file.sync()
   }
 
-  save(folder, CommitRecord { catalog: Catalog.new(capacity) }, OldBlocks {})
+  save(folder, CatalogFile.settled(Catalog.new(capacity)))
 }
 
 // A store that has lost its catalog still counts, but the empty files of an unfinished one don't.
@@ -84,8 +80,8 @@ pub fn open_to_read(path: Path) -> Pager {
   turn = turns.wait_to_read(folder)
   live = folder.open("live")
   side = folder.open("side")
-  (record, blocks) = load(folder)
-  Pager { folder, turn, live, side, record, old_blocks: blocks }
+  saved = load(folder)
+  Pager { folder, turn, live, side, saved }
 }
 
 pub fn open_to_write(path: Path) -> Pager {
@@ -109,70 +105,73 @@ pub fn open_to_write(path: Path) -> Pager {
 
   live = folder.open_to_write("live", create: false)
   side = folder.open_to_write("side", create: false)
-  (record, blocks) = load(folder)
-  check_unread_pages(live, record, blocks)
-  Pager { folder, turn, live, side, record, old_blocks: blocks }
+  saved = load(folder)
+  check_unread_pages(live, saved)
+  Pager { folder, turn, live, side, saved }
 }
 
-fn load(folder: io.Folder) -> (CommitRecord, OldBlocks) {
-  commit_record.decode(folder.read("catalog")) else fail StoreError.damaged_catalog
+fn load(folder: io.Folder) -> CatalogFile {
+  catalog_file.decode(folder.read("catalog")) else fail StoreError.damaged_catalog
 }
 
 // Checks the parts of the live file that no read looks at, and that a checkpoint would erase. If
 // the record is from an earlier day, they may hold newer shots.
-fn check_unread_pages(live: io.File, record: CommitRecord, blocks: OldBlocks) {
+fn check_unread_pages(live: io.File, saved: CatalogFile) {
+  record = saved.record
+
   // A page is committed before it's written, so today's catalog knows them all.
   if live.size() > record.catalog.live.size * page_size { fail StoreError.unknown_live_pages }
 
   // A page that's missing or garbled has no shots to lose, and a power cut can leave one.
   for page, contents in record.live.pages {
     found = read_stored_page(live, page) else continue
-    if is_whole_page(found) and not blocks.could_leave(record.live, page, found) {
+    if is_whole_page(found) and not saved.old_blocks.could_leave(record.live, page, found) {
       fail StoreError.damaged_page(Location { place: :live(page), checksum: checksum(contents) })
     }
   }
 }
 
-fn save(folder: io.Folder, record: CommitRecord, blocks: OldBlocks) {
+fn save(folder: io.Folder, file: CatalogFile) {
   claim before io.Folder.save(_, name, contents, _, durable) {
-    name == "catalog" and durable and contents == record.encode(blocks)
+    name == "catalog" and durable and contents == file.encode()
   }
 
   claim if succeeds { io.Folder.save returned _ }
 
-  folder.save("catalog", record.encode(blocks))
+  folder.save("catalog", file.encode())
 }
 
-fn Pager.commit(edit self, take record: CommitRecord, take blocks: OldBlocks) {
-  proved require commit_record.is_safe_commit(@record, record)
-  claim identical(@record, if succeeds { old record } else { old @record })
-  claim before save(folder, saved, _) {
-    folder.name == old @folder.name and identical(saved, old record)
+fn Pager.commit(edit self, take next: CatalogFile) {
+  proved require commit_record.is_safe_commit(@saved.record, next.record)
+  claim identical(@saved, if succeeds { old next } else { old @saved })
+  claim before save(folder, file) {
+    folder.name == old @folder.name and identical(file, old next)
   }
 
   claim if succeeds { save returned _ }
   claim never uses files except [save]
 
-  save(@folder, record, blocks) catch e { fail StoreError.commit_failed(e) }
-  @record = record
-  @old_blocks = blocks
+  save(@folder, next) catch e { fail StoreError.commit_failed(e) }
+  @saved = next
 }
 
 // Returns where each live page is. It fails if the file has others too, or newer ones.
 pub fn Pager.locate_live(self) -> List<Location> {
-  check_unread_pages(@live, @record, @old_blocks)
-  @record.catalog.locate_live()
+  check_unread_pages(@live, @saved)
+  @catalog().locate_live()
 }
 
 pub fn Pager.read(self, location: Location) -> Page {
   claim if succeeds { checksum(result) == location.checksum }
 
   // A pending page comes from the record, whatever state its file was left in.
-  claim if @record.holds(location) { succeeds and @record.pending_at(location.place) == result }
+  claim if @saved.record.holds(location) {
+    succeeds and @saved.record.pending_at(location.place) == result
+  }
 
   found = match location.place {
-    :live(page) => read_page(@live, @record.live, page)
-    :side(slot) => read_page(@side, @record.side, slot)
+    :live(page) => read_page(@live, @saved.record.live, page)
+    :side(slot) => read_page(@side, @saved.record.side, slot)
   }
 
   contents = found else fail StoreError.damaged_page(location)
@@ -192,13 +191,13 @@ fn read_stored_page(file: io.File, number: Size) -> Page? {
 
 // Commits a change to the snapshots.
 pub fn Pager.change_snapshots<T: Owned, E>(edit self, change: fn(edit Catalog) -> T fails E) -> T {
-  claim @record.catalog.live == old @record.catalog.live
+  claim @catalog().live == old @catalog().live
   claim if succeeds { Pager.commit returned _ }
 
-  var record = copy @record
-  answer = change(edit record.catalog)
-  proof commit_record.changing_snapshots_is_safe(@record, record)
-  @commit(record, @old_blocks)
+  var next = copy @saved
+  answer = change(edit next.record.catalog)
+  proof commit_record.changing_snapshots_is_safe(@saved.record, next.record)
+  @commit(next)
   answer
 }
 
@@ -208,14 +207,14 @@ pub fn Pager.write(edit self, take changes: Changes, source: Str? = none) -> Lis
   // The edit is in one commit, which has precisely its pages. One that's refused commits nothing.
   claim if succeeds {
     commit_record.has_edit(
-      old @record.catalog,
-      @record,
+      old @catalog(),
+      @saved.record,
       old changes.overwritten,
       old changes.appended,
     )
   }
 
-  claim if fails { identical(@record.catalog, old @record.catalog) }
+  claim if fails { identical(@catalog(), old @catalog()) }
   claim if fails Refusal { Pager.commit never called and Pager.checkpoint never called }
   claim Pager.commit.calls.size <= 1
   claim if succeeds {
@@ -236,9 +235,9 @@ pub fn Pager.write(edit self, take changes: Changes, source: Str? = none) -> Lis
   }
 
   var record = CommitRecord {
-    catalog: @record.catalog,
-    side: Pending { old_count: @record.catalog.slots.size },
-    live: Pending { old_count: @record.catalog.live.size },
+    catalog: @catalog(),
+    side: Pending { old_count: @catalog().slots.size },
+    live: Pending { old_count: @catalog().live.size },
   }
 
   checksums = checksums_of(changes.overwritten)
@@ -247,22 +246,22 @@ pub fn Pager.write(edit self, take changes: Changes, source: Str? = none) -> Lis
   // This comes after any refusal, which then touches no file, and is the one that a dry run gives.
   @checkpoint()
   record.side.pages = @read_originals(plan.moves)
-  blocks = @read_old_blocks(checksums.keys())
+  old_blocks = @read_old_blocks(checksums.keys())
   record.live.pages = take changes.overwritten
-  proof commit_record.overwriting_is_safe(@record, record, checksums, plan.moves)
+  proof commit_record.overwriting_is_safe(@saved.record, record, checksums, plan.moves)
 
   spec overwritten = record
   record.append_pages(take changes.appended)
-  proof commit_record.appending_is_safe(@record, overwritten, record, old changes.appended)
+  proof commit_record.appending_is_safe(@saved.record, overwritten, record, old changes.appended)
 
-  @commit(record, blocks)
+  @commit(CatalogFile { record, old_blocks })
   plan.given_up
 }
 
 // Returns the snapshots that `write` would give up, or fails with its refusal.
 pub fn Pager.would_give_up(self, changes: Changes, source: Str?) -> List<Snapshot> {
   if changes.is_empty() { return [] }
-  var trial = copy @record.catalog
+  var trial = copy @catalog()
   trial.overwrite(checksums_of(changes.overwritten), source).given_up
 }
 
@@ -276,16 +275,16 @@ fn checksums_of(pages: Map<Size, Page>) -> Map<Size, u32> {
 
 // Returns the live page that each move copies, by the slot that it goes to.
 fn Pager.read_originals(self, moves: [Move]) -> Map<Size, Page> {
-  claim if succeeds { commit_record.has_originals(result, @record.catalog, moves) }
+  claim if succeeds { commit_record.has_originals(result, @catalog(), moves) }
 
-  originals = @record.catalog.locate_live()
+  originals = @catalog().locate_live()
   var copies = Map<Size, Page>()
   for move in moves { copies[move.slot] = @read(originals[move.page]) }
   copies
 }
 
 fn Pager.read_old_blocks(self, pages: [Size]) -> OldBlocks {
-  originals = @record.catalog.locate_live()
+  originals = @catalog().locate_live()
   var blocks = OldBlocks {}
   for page in pages { blocks.add(page, @read(originals[page])) }
   blocks
@@ -294,28 +293,26 @@ fn Pager.read_old_blocks(self, pages: [Size]) -> OldBlocks {
 // Commits a lower limit for the side area, and returns the snapshots that were given up for it.
 // Follow it with `finish_shrink`.
 pub fn Pager.shrink(edit self, capacity: Size) -> List<Snapshot> {
-  claim if succeeds {
-    @record.catalog.capacity == capacity and Pager.commit returned _
-  }
+  claim if succeeds { @catalog().capacity == capacity and Pager.commit returned _ }
 
   claim Pager.commit.calls.size <= 1
 
   // It changes no live page, and if it's refused it touches no file.
-  claim @record.catalog.live == old @record.catalog.live
-  claim if succeeds { @record.live.pages.is_empty() }
-  claim if fails { identical(@record.catalog, old @record.catalog) }
+  claim @catalog().live == old @catalog().live
+  claim if succeeds { @saved.record.live.pages.is_empty() }
+  claim if fails { identical(@catalog(), old @catalog()) }
   claim if fails Refusal { Pager.commit never called and Pager.checkpoint never called }
   claim never uses files except [files.read, Pager.commit, Pager.checkpoint]
 
   // It neither goes ahead nor is refused until the live file has been found to match the catalog.
   claim before Catalog.shrink(_, _) { Pager.check_live returned _ }
   claim before Pager.checkpoint(_) { Pager.check_live returned _ }
-  claim before Pager.commit(_, _, _) { Pager.check_live returned _ }
+  claim before Pager.commit(_, _) { Pager.check_live returned _ }
 
   @check_live()
   var record = CommitRecord {
-    catalog: @record.catalog,
-    side: Pending { old_count: @record.catalog.slots.size },
+    catalog: @catalog(),
+    side: Pending { old_count: @catalog().slots.size },
   }
 
   plan = record.catalog.shrink(capacity)
@@ -323,8 +320,8 @@ pub fn Pager.shrink(edit self, capacity: Size) -> List<Snapshot> {
 
   // This comes after any refusal or damage, which then touches no file.
   @checkpoint()
-  proof commit_record.shrinking_is_safe(@record, record, plan.origins)
-  @commit(record, OldBlocks {})
+  proof commit_record.shrinking_is_safe(@saved.record, record, plan.origins)
+  @commit(CatalogFile { record, old_blocks: OldBlocks {} })
   plan.given_up
 }
 
@@ -332,7 +329,7 @@ pub fn Pager.shrink(edit self, capacity: Size) -> List<Snapshot> {
 // copies, so it mustn't decide what's cut off.
 fn Pager.check_live(self) {
   claim if succeeds {
-    every location in @record.catalog.locate_live() { Pager.read(_, location) returned _ }
+    every location in @catalog().locate_live() { Pager.read(_, location) returned _ }
   }
 
   for location in @locate_live() { _ = @read(location) }
@@ -340,17 +337,15 @@ fn Pager.check_live(self) {
 
 // Returns the copy in each of the `origins`, by the slot that it goes to.
 fn Pager.read_moved_copies(self, origins: Map<Size, Size>) -> Map<Size, Page> {
-  claim if succeeds {
-    commit_record.has_moved_copies(result, @record.catalog, origins)
-  }
+  claim if succeeds { commit_record.has_moved_copies(result, @catalog(), origins) }
 
   var copies = Map<Size, Page>()
   for slot, origin in origins {
     invariant every filled, contents in copies {
-      commit_record.is_moved_copy(contents, @record.catalog, origins.get(filled))
+      commit_record.is_moved_copy(contents, @catalog(), origins.get(filled))
     }
 
-    held = @record.catalog.slots[origin] else panic("only copies are moved")
+    held = @catalog().slots[origin] else panic("only copies are moved")
     copies[slot] = @read(Location { place: :side(origin), checksum: held.checksum })
   }
 
@@ -359,8 +354,11 @@ fn Pager.read_moved_copies(self, origins: Map<Size, Size>) -> Map<Size, Page> {
 
 // Puts the moved copies in place, and gives the disk space back for good.
 pub fn Pager.finish_shrink(edit self) {
-  claim identical(@record.catalog, old @record.catalog)
-  claim if succeeds { Pager.cut_side returned _ and not @record.has_pending() }
+  claim identical(@catalog(), old @catalog())
+  claim if succeeds {
+    Pager.cut_side returned _ and not @saved.record.has_pending()
+  }
+
   claim never uses files except [Pager.cut_side, Pager.checkpoint]
 
   // Even a file that looks short is cut, since an earlier try may have stopped before its sync.
@@ -373,11 +371,10 @@ fn Pager.cut_side(self) {
   // What's left is within the limit, and has all that the file had of the catalog's slots.
   claim before io.File.resize(file, size) {
     file.name == @side.name
-      and size <= @record.catalog.capacity * page_size
-      and (size == @record.catalog.slots.size * page_size
-        or any io.File.size(measured) returned length {
-          measured.name == @side.name and length == size
-        })
+      and size <= @catalog().capacity * page_size
+      and (size == @catalog().slots.size * page_size or any io.File.size(measured) returned length {
+        measured.name == @side.name and length == size
+      })
   }
 
   claim if succeeds { io.File.resize returned _ }
@@ -387,39 +384,38 @@ fn Pager.cut_side(self) {
 
   claim never uses files except [io.File.size, io.File.resize, io.File.sync]
 
-  @side.resize(min(@side.size(), @record.catalog.slots.size * page_size))
+  @side.resize(min(@side.size(), @catalog().slots.size * page_size))
   @side.sync()
 }
 
 // Puts the pending pages in their files, and finishes a shrink that was cut short. It's safe to
 // repeat, and if it fails nothing is lost.
 pub fn Pager.checkpoint(edit self) {
-  claim identical(@record.catalog, old @record.catalog)
-  claim if succeeds { not @record.has_pending() }
+  claim identical(@catalog(), old @catalog())
+  claim if succeeds { not @saved.record.has_pending() }
 
   // Only pending pages are written, and the record keeps them until both files are synced.
   claim before write_pages(file, pending) {
-    (file.name == old @side.name and identical(pending, old @record.side))
-      or (file.name == old @live.name and identical(pending, old @record.live))
+    (file.name == old @side.name and identical(pending, old @saved.record.side))
+      or (file.name == old @live.name and identical(pending, old @saved.record.live))
   }
 
-  claim before save(folder, settled, _) {
+  claim before save(folder, settled) {
     folder.name == old @folder.name
-      and identical(settled.catalog, old @record.catalog)
-      and has_written(old @side.name, old @record.side)
-      and has_written(old @live.name, old @record.live)
+      and identical(settled.record.catalog, old @catalog())
+      and has_written(old @side.name, old @saved.record.side)
+      and has_written(old @live.name, old @saved.record.live)
   }
 
   claim never uses files except [io.File.size, Pager.cut_side, write_pages, save]
 
-  if @side.size() > @record.catalog.slots.size * page_size { @cut_side() }
-  if not @record.has_pending() { return }
-  write_pages(@side, @record.side)
-  write_pages(@live, @record.live)
-  settled = CommitRecord { catalog: @record.catalog }
-  save(@folder, settled, OldBlocks {})
-  @record = settled
-  @old_blocks = OldBlocks {}
+  if @side.size() > @catalog().slots.size * page_size { @cut_side() }
+  if not @saved.record.has_pending() { return }
+  write_pages(@side, @saved.record.side)
+  write_pages(@live, @saved.record.live)
+  settled = CatalogFile.settled(@catalog())
+  save(@folder, settled)
+  @saved = settled
 }
 
 spec fn has_written(name: Text, pages: Pending) -> Bool {

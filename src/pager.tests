@@ -21,7 +21,7 @@ fn start() -> Pager {
 // Opens the store again, and returns the first byte of each page, live and in the first snapshot.
 fn read_back() -> (List<u8>, List<u8>) {
   pager = open_to_read("store")
-  catalog = pager.record.catalog
+  catalog = pager.catalog()
   live = catalog.locate_live().map(location => pager.read(location)[0])
   (live, catalog.locate(catalog.snapshots[0]).map(location => pager.read(location)[0]))
 }
@@ -88,7 +88,7 @@ test "a write stays in the store that was opened, even if another takes its name
   _ = pager.write(overwriting(1, 7))
   pager.checkpoint()
   _ = take pager
-  expect open_to_read("store").record.catalog == Catalog.new(1)
+  expect open_to_read("store").catalog() == Catalog.new(1)
 
   io.rename("store", "backup")
   io.rename("aside", "store")

@@ -1,20 +1,20 @@
 import codec
+import ./commit_record { page_size }
 
-fn sample() -> CommitRecord {
-  var record = CommitRecord { catalog: Catalog.new(4) }
-  record.catalog.append(1)
-  record.catalog.take_snapshot("revue d'été", Moment.epoch(), -3, true)
-  _ = record.catalog.overwrite(Map.of_pairs([(Size(0), u32(2))]))
-  record
+fn sample() -> CatalogFile {
+  var catalog = Catalog.new(4)
+  catalog.append(1)
+  catalog.take_snapshot("revue d'été", Moment.epoch(), -3, true)
+  _ = catalog.overwrite(Map.of_pairs([(Size(0), u32(2))]))
+  CatalogFile.settled(catalog)
 }
 
-test "a record reads back, with its pending pages" {
-  var record = sample()
-  record.side.pages[0] = List.filled(page_size, u8(1))
-  record.live.pages[0] = List.filled(page_size, u8(2))
-  var blocks = OldBlocks {}
-  if each(true, false) { blocks.add(0, List.filled(page_size, u8(3))) }
-  expect decode(record.encode(blocks)) == (record, blocks)
+test "a file reads back, with its pending pages" {
+  var file = sample()
+  file.record.side.pages[0] = List.filled(page_size, u8(1))
+  file.record.live.pages[0] = List.filled(page_size, u8(2))
+  if each(true, false) { file.old_blocks.add(0, List.filled(page_size, u8(3))) }
+  expect decode(file.encode()) == file
 }
 
 test "any changed bit or lost ending is noticed" {
@@ -38,11 +38,11 @@ const first_release_file =
 
 test "a catalog from the first release still reads, and is written back the same" {
   file = codec.from_hex(first_release_file) else panic("it's hex")
-  (record, blocks) = decode(file) else panic("the catalog was turned away")
-  catalog = record.catalog
+  saved = decode(file) else panic("the catalog was turned away")
+  catalog = saved.record.catalog
   expect catalog.snapshots.map(snapshot => copy snapshot.name) == ["r2", "r3"]
   expect catalog.given_up.keys() == ["r1"]
   expect catalog.snapshots.map(snapshot => catalog.locate(snapshot)[0].place)
     == [:side(0), :live(0)]
-  expect record.encode(blocks) == file
+  expect saved.encode() == file
 }
