@@ -372,6 +372,7 @@ pub fn Catalog.overwrite(edit self, checksums: Map<Size, u32>, source: Str? = no
   claim if fails { identical(self, old self) }
   claim if succeeds { is_marked(old @live, @live, checksums, @next_id) }
   claim if succeeds { moves_fill_slots(old self, self, result.moves) }
+  claim if succeeds { copies_each_once(result.moves, checksums) }
   claim every snapshot in @snapshots { (old @snapshots).has(snapshot) }
 
   // It's refused exactly when the protected snapshots don't fit, and gives up no other for nothing.

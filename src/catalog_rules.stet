@@ -100,6 +100,11 @@ pub spec fn moves_fill_slots(before: Catalog, after: Catalog, moves: [Move]) -> 
     }
 }
 
+// Whether the moves copy only pages that are written, and none of them twice.
+spec fn copies_each_once(moves: [Move], written: Map<Size, u32>) -> Bool {
+  moves.all_distinct(move => move.page) and every move in moves { written.has(move.page) }
+}
+
 // Whether a snapshot can still read a page after a write, and gets the same bytes.
 pub spec fn page_survives(
   before: Catalog,

@@ -245,8 +245,8 @@ pub fn Pager.write(edit self, take changes: Changes, source: Str? = none) -> Lis
 
   // This comes after any refusal, which then touches no file, and is the one that a dry run gives.
   @checkpoint()
-  record.side.pages = @read_originals(plan.moves)
-  old_blocks = @read_old_blocks(checksums.keys())
+  (copies, old_blocks) = @read_originals(checksums.keys(), plan.moves)
+  record.side.pages = take copies
   record.live.pages = take changes.overwritten
   proof commit_record.overwriting_is_safe(@saved.record, record, checksums, plan.moves)
 
@@ -273,21 +273,25 @@ fn checksums_of(pages: Map<Size, Page>) -> Map<Size, u32> {
   checksums
 }
 
-// Returns the live page that each move copies, by the slot that it goes to.
-fn Pager.read_originals(self, moves: [Move]) -> Map<Size, Page> {
-  claim if succeeds { commit_record.has_originals(result, @catalog(), moves) }
+// Reads each of the pages that are about to be overwritten. Returns those that the moves copy, by
+// the slot that each goes to, and the blocks of them all.
+fn Pager.read_originals(self, pages: [Size], moves: [Move]) -> (Map<Size, Page>, OldBlocks) {
+  proved require moves.all_distinct(move => move.page)
+  proved require every move in moves { pages.has(move.page) }
+  claim if succeeds { commit_record.has_originals(result.0, @catalog(), moves) }
 
-  originals = @catalog().locate_live()
-  var copies = Map<Size, Page>()
-  for move in moves { copies[move.slot] = @read(originals[move.page]) }
-  copies
-}
+  locations = @catalog().locate_live()
+  slot_of = Map.of(moves, move => (move.page, move.slot))
+  var copies = Map<Size, Page>(), old_blocks = OldBlocks {}
+  for done, page in pages {
+    invariant every move in moves { copies.has(move.slot) or not pages[..done].has(move.page) }
 
-fn Pager.read_old_blocks(self, pages: [Size]) -> OldBlocks {
-  originals = @catalog().locate_live()
-  var blocks = OldBlocks {}
-  for page in pages { blocks.add(page, @read(originals[page])) }
-  blocks
+    original = @read(locations[page])
+    old_blocks.add(page, original)
+    if slot_of.get(page) is some(slot) { copies[slot] = original }
+  }
+
+  (copies, old_blocks)
 }
 
 // Commits a lower limit for the side area, and returns the snapshots that were given up for it.

@@ -66,6 +66,11 @@ pub fn preserve(
 ) -> List<Move> {
   proved require in_order(snapshots)
   claim preserves(old slots, slots, replaced, snapshots, result)
+  claim every move in result {
+    any held in replaced { held.page == move.page }
+  }
+
+  claim if replaced.all_distinct(held => held.page) { result.all_distinct(move => move.page) }
   claim slots.size <= max(
     (old slots).size,
     space(stored_versions(old slots) + replaced.map(held => held.readers), snapshots),
@@ -81,6 +86,7 @@ pub fn preserve(
 
   free_unneeded(edit slots, snapshots)
   copies = replaced.filter(held => is_needed(held.readers, snapshots))
+  proof fewer_copies_stay_distinct(replaced, snapshots)
   prove copies.size == space(replaced.map(held => held.readers), snapshots)
   prove every held in replaced {
     if is_read(held.readers, snapshots) { copies.has(held) }
@@ -100,6 +106,12 @@ pub fn preserve(
   }
 
   moves
+}
+
+proof fn fewer_copies_stay_distinct(all: [PageCopy], snapshots: [Snapshot]) {
+  claim if all.all_distinct(held => held.page) {
+    all.filter(held => is_read(held.readers, snapshots)).all_distinct(held => held.page)
+  }
 }
 
 pub spec fn preserves(
