@@ -13,7 +13,7 @@ import ./catalog { Catalog, Location, Refusal }
 import ./catalog_file { CatalogFile }
 import ./commit_record { CommitRecord, Page, Pending, checksum, page_size }
 import ./old_blocks { OldBlocks }
-import ./shot_list { is_whole_page }
+import ./shot_page { is_whole_page }
 import ./side_area { Move }
 import ./snapshots { Snapshot }
 import ./turns { Turn }

@@ -1,8 +1,7 @@
 // Lays the shot list out in pages.
 //
 // Each overwritten page may cost a slot in the side area, so a shot stays on its page for as long
-// as it fits there, and an edit that changes nothing writes nothing. A page has a two-byte count,
-// that many shots, and then zeros.
+// as it fits there, and an edit that changes nothing writes nothing.
 part shot_list_rules
 
 import bytes
@@ -10,8 +9,8 @@ import ./commit_record { Page, page_size }
 import ./pager { Changes }
 import ./rooms { Rooms, no_room }
 import ./shot { Edit, Shot }
+import ./shot_page { ShotPage, header_size, lays_out }
 
-const header_size = 2
 pub const max_shot_size = page_size - header_size
 
 // New shots fill a page only this far, so that those on it have room to grow.
@@ -19,11 +18,9 @@ const fill_size = page_size * 3 / 4
 
 pub type ListError = no_such_shot(Text) | too_large(Text) | unreadable_page(Size)
 
-type ShotPage { shots: List<Shot> = [], size: Int = header_size, is_changed: Bool = false }
-
 // Returns the size of the largest incoming shot that may go on this page.
-fn ShotPage.room(self) -> Int {
-  if @shots.is_empty() { max_shot_size } else { fill_size - @size }
+fn room_on(page: ShotPage) -> Int {
+  if page.shots.is_empty() { max_shot_size } else { fill_size - page.size }
 }
 
 pub type ShotList {
@@ -36,7 +33,7 @@ pub type ShotList {
 }
   // `rooms` is never out of date.
   claim every number: Int {
-    @rooms.of(number) == (@pages.get(number)?.room() else no_room)
+    @rooms.of(number) == if @pages.get(number) is some(page) { room_on(page) } else { no_room }
   }
 
   // Each shot is on just one page, and `page_of` knows which.
@@ -64,7 +61,7 @@ pub fn ShotList.with_page(take self, contents: Page) -> ShotList {
   }
 
   number = @pages.size
-  page = decode_page(contents) else fail ListError.unreadable_page(number)
+  page = shot_page.decode(contents) else fail ListError.unreadable_page(number)
   for done, shot in page.shots {
     invariant is_index(@page_of, @pages + [ShotPage { ..page, shots: page.shots[..done] }])
 
@@ -72,49 +69,10 @@ pub fn ShotList.with_page(take self, contents: Page) -> ShotList {
   }
 
   @loaded = proof_only(@loaded + [page.shots])
-  @rooms.set(number, page.room())
+  @rooms.set(number, room_on(page))
   @pages.push(page)
   @stored_pages = @pages.size
   self
-}
-
-fn decode_page(contents: Page) -> ShotPage? {
-  claim if result is some(page) { not page.is_changed }
-  claim every all: List<Shot> {
-    if lays_out(contents, all) { result is some(page) and page.shots == all }
-  }
-
-  var shots = List<Shot>(), at = header_size
-  for done in 0..try contents.be16(0) {
-    invariant every all: List<Shot> {
-      if lays_out(contents, all) { shots == all[..done] and at == layout(all[..done]).size }
-    }
-
-    prove every all: List<Shot> {
-      if lays_out(contents, all) { appears_at(contents, bytes.written(all[done]), at) }
-    } by {
-      shot_is_in_place(contents, all, done)
-    }
-
-    shots.push(try bytes.try_decode_at<Shot>(contents, edit at))
-  }
-
-  ShotPage { shots, size: at }
-}
-
-// Whether this is laid out as a page of shots, to its last byte.
-pub fn is_whole_page(contents: Page) -> Bool {
-  decode_page(contents) is some(page) and contents[page.size..].all(byte => byte == 0)
-}
-
-fn ShotPage.encode(self) -> Page {
-  claim lays_out(result, @shots)
-
-  var contents = List<u8>()
-  contents.put_be16(u16(@shots.size))
-  for shot in @shots { bytes.encode_to(shot, edit contents) }
-  contents.grow_to(page_size, 0)
-  contents
 }
 
 fn size_of(shot: Shot) -> Int { bytes.encode(shot).size }
@@ -191,7 +149,7 @@ pub fn ShotList.put(edit self, take shot: Shot) {
   page.shots.push(shot)
   page.size += size
   page.is_changed = true
-  @rooms.set(number, page.room())
+  @rooms.set(number, room_on(page))
 }
 
 pub fn ShotList.remove(edit self, name: Str) {
@@ -206,7 +164,7 @@ pub fn ShotList.remove(edit self, name: Str) {
   at = page.shots.find_where(shot => shot.name == name) else panic("page_of knows each shot's page")
   page.size -= size_of(page.shots.remove(at))
   page.is_changed = true
-  @rooms.set(number, page.room())
+  @rooms.set(number, room_on(page))
 }
 
 // Returns the number of the first page with room for an incoming shot, and adds one if it has to.
@@ -222,7 +180,7 @@ fn ShotList.find_room(edit self, size: Size) -> Size {
   if @rooms.first_with(size) is some(number) { return number }
   number = @pages.size
   @pages.push(ShotPage {})
-  @rooms.set(number, @pages[number].room())
+  @rooms.set(number, room_on(@pages[number]))
   number
 }
 

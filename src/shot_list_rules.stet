@@ -29,22 +29,6 @@ spec fn has_room(page: ShotPage, size: Int) -> Bool {
   page.shots.is_empty() or 4 * (page.size + size) <= 3 * page_size
 }
 
-// How a page with these shots begins.
-spec fn layout(shots: [Shot]) -> [u8] {
-  big_endian_bytes(shots.size, header_size) + shots.flat_map(shot => bytes.written(shot))
-}
-
-spec fn lays_out(contents: [u8], shots: [Shot]) -> Bool {
-  shots.size < 1 << 16
-    and layout(shots).is_prefix_of(contents)
-    and every shot in shots { bytes.spells(bytes.written(shot), shot) }
-}
-
 pub spec fn ShotList.is_unedited(self) -> Bool {
   @pages.size == @stored_pages and every page in @pages { not page.is_changed }
-}
-
-proof fn shot_is_in_place(contents: [u8], shots: [Shot], at: Int) {
-  require lays_out(contents, shots), 0 <= at < shots.size
-  claim appears_at(contents, bytes.written(shots[at]), layout(shots[..at]).size)
 }
