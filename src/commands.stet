@@ -9,13 +9,15 @@ import ./shot { Name }
 import ./shot_list { ListError, ShotList }
 import ./spreadsheet
 
-// Returns where a snapshot's pages are, or today's if it's none.
+fn locate_snapshot(catalog: Catalog, name: Name) -> List<Location> {
+  catalog.locate(catalog.snapshots[catalog.find(name)])
+}
+
+// Returns where a listing or a diff finds a snapshot's pages, or today's if it's none.
 fn locate(store: Pager, snapshot: Name?) -> List<Location> {
-  catalog = store.catalog()
-  match snapshot {
-    some(name) => catalog.locate(catalog.snapshots[catalog.find(name)])
-    none => store.locate_live()
-  }
+  if snapshot is some(name) { return locate_snapshot(store.catalog(), name) }
+  store.check_no_newer_pages()
+  store.catalog().locate_live()
 }
 
 fn load_shots(store: Pager, locations: [Location]) -> ShotList {
@@ -50,11 +52,11 @@ pub fn edit_shots<E>(folder: Path, is_dry_run: Bool, change: fn(edit ShotList) f
   ]
 
   var store = pager.open_to_write(folder)
-  var shots = load_shots(store, store.locate_live())
+  var shots = load_shots(store, store.catalog().locate_live())
   change(edit shots)
   changes = shots.changes()
   if is_dry_run {
-    today = load_shots(store, store.locate_live())
+    today = load_shots(store, store.catalog().locate_live())
     return preview(store, changes, none, differences.between(today, shots, []))
   }
 
@@ -69,8 +71,8 @@ pub fn restore_shots(folder: Path, is_dry_run: Bool, source: Name, names: [Name]
   claim if is_dry_run { Pager.commit never called and Pager.checkpoint never called }
 
   var store = pager.open_to_write(folder)
-  reviewed = load_shots(store, locate(store, source))
-  var shots = load_shots(store, store.locate_live())
+  reviewed = load_shots(store, locate_snapshot(store.catalog(), source))
+  var shots = load_shots(store, store.catalog().locate_live())
   restored = differences.restore(edit shots, reviewed, names)
   changes = shots.changes()
   if is_dry_run { return preview(store, changes, source, restored) }

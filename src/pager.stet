@@ -8,11 +8,13 @@
 // Only then are the other two files touched, so giving up snapshots, copying and overwriting happen
 // together or not at all. Reads prefer the record's pages, so after a kill they need no repair.
 // A shrink commits the copies that it moves in the same way, and only then is the side file cut.
+part live_checks
+
 import io
 import ./catalog { Catalog, Location, Refusal }
 import ./catalog_file { CatalogFile }
 import ./commit_record { CommitRecord, Page, Pending, checksum, page_size }
-import ./old_blocks { OldBlocks }
+import ./old_blocks { OldBlocks, block_checksums }
 import ./shot_page { is_whole_page }
 import ./side_area { Move }
 import ./snapshots { Snapshot }
@@ -80,11 +82,11 @@ pub fn open_to_read(path: Path) -> Pager {
   turn = turns.wait_to_read(folder)
   live = folder.open("live")
   side = folder.open("side")
-  saved = load(folder)
-  Pager { folder, turn, live, side, saved }
+  Pager { folder, turn, live, side, saved: load(folder) }
 }
 
 pub fn open_to_write(path: Path) -> Pager {
+  claim if succeeds { Pager.check_no_newer_pages returned _ }
   claim never uses files except [
     files.read,
     io.Folder.open_to_edit,
@@ -105,30 +107,13 @@ pub fn open_to_write(path: Path) -> Pager {
 
   live = folder.open_to_write("live", create: false)
   side = folder.open_to_write("side", create: false)
-  saved = load(folder)
-  check_unread_pages(live, saved)
-  Pager { folder, turn, live, side, saved }
+  pager = Pager { folder, turn, live, side, saved: load(folder) }
+  pager.check_no_newer_pages()
+  pager
 }
 
 fn load(folder: io.Folder) -> CatalogFile {
   catalog_file.decode(folder.read("catalog")) else fail StoreError.damaged_catalog
-}
-
-// Checks the parts of the live file that no read looks at, and that a checkpoint would erase. If
-// the record is from an earlier day, they may hold newer shots.
-fn check_unread_pages(live: io.File, saved: CatalogFile) {
-  record = saved.record
-
-  // A page is committed before it's written, so today's catalog knows them all.
-  if live.size() > record.catalog.live.size * page_size { fail StoreError.unknown_live_pages }
-
-  // A page that's missing or garbled has no shots to lose, and a power cut can leave one.
-  for page, contents in record.live.pages {
-    found = read_stored_page(live, page) else continue
-    if is_whole_page(found) and not saved.old_blocks.could_leave(record.live, page, found) {
-      fail StoreError.damaged_page(Location { place: :live(page), checksum: checksum(contents) })
-    }
-  }
 }
 
 fn save(folder: io.Folder, file: CatalogFile) {
@@ -153,12 +138,6 @@ fn Pager.commit(edit self, take next: CatalogFile) {
 
   save(@folder, next) catch e { fail StoreError.commit_failed(e) }
   @saved = next
-}
-
-// Returns where each live page is. It fails if the file has others too, or newer ones.
-pub fn Pager.locate_live(self) -> List<Location> {
-  check_unread_pages(@live, @saved)
-  @catalog().locate_live()
 }
 
 pub fn Pager.read(self, location: Location) -> Page {
@@ -309,11 +288,12 @@ pub fn Pager.shrink(edit self, capacity: Size) -> List<Snapshot> {
   claim never uses files except [files.read, Pager.commit, Pager.checkpoint]
 
   // It neither goes ahead nor is refused until the live file has been found to match the catalog.
-  claim before Catalog.shrink(_, _) { Pager.check_live returned _ }
-  claim before Pager.checkpoint(_) { Pager.check_live returned _ }
-  claim before Pager.commit(_, _) { Pager.check_live returned _ }
+  // One from an earlier day doesn't know of the newer copies, so it mustn't decide what's cut off.
+  claim before Catalog.shrink(_, _) { Pager.check_live_checksums returned _ }
+  claim before Pager.checkpoint(_) { Pager.check_live_checksums returned _ }
+  claim before Pager.commit(_, _) { Pager.check_live_checksums returned _ }
 
-  @check_live()
+  @check_live_checksums()
   var record = CommitRecord {
     catalog: @catalog(),
     side: Pending { old_count: @catalog().slots.size },
@@ -327,16 +307,6 @@ pub fn Pager.shrink(edit self, capacity: Size) -> List<Snapshot> {
   proof commit_record.shrinking_is_safe(@saved.record, record, plan.origins)
   @commit(CatalogFile { record, old_blocks: OldBlocks {} })
   plan.given_up
-}
-
-// Fails unless every live page is the catalog's. One from an earlier day doesn't know of the newer
-// copies, so it mustn't decide what's cut off.
-fn Pager.check_live(self) {
-  claim if succeeds {
-    every location in @catalog().locate_live() { Pager.read(_, location) returned _ }
-  }
-
-  for location in @locate_live() { _ = @read(location) }
 }
 
 // Returns the copy in each of the `origins`, by the slot that it goes to.
