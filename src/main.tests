@@ -3,6 +3,10 @@ import file_details
 import sim
 import tasks
 import ./catalog_file
+import ./scenes/store {
+  Damage, damage_file, every_read, expect_refused, file_names, kill_after_commit, live_blocks,
+  rehearse, store_file, store_files, views_of, write_store_file,
+}
 import server/scenarios {
   CommandResult, HostProcess, check_all_or_nothing, check_concurrent, power_loss, set_disk_fault,
   run_command, start_command, write_file,
@@ -17,7 +21,7 @@ fn ok(arguments: Str) -> Text {
   outcome.stdout
 }
 
-fn failure(exit_code: Int, message: Str) -> CommandResult {
+pub fn failure(exit_code: Int, message: Str) -> CommandResult {
   CommandResult { exit_code, stderr: "shots: {message}\n" }
 }
 
@@ -311,7 +315,7 @@ test "one import can change a shot and fill its page, beside a protected review"
     }
 
     expect ok("diff lun").ends_with("2 added, 0 removed, 1 changed\n")
-    write_file("shots.store/live", "not the live file\n")
+    write_store_file("live", "not the live file\n")
     expect run_command("shrink 2") == failure(3, "page 0 of the live file is damaged")
   })
 }
@@ -376,20 +380,12 @@ fn init_full_store() {
   write_file("change.csv", "shot;note\nc;changed\nd;{"y".repeat(3050)}\n")
 }
 
-const every_read: List<Text> = [
-  "list",
-  "list --at r1",
-  "list --at r2",
-  "list --at r3",
-  "list --at r4",
-]
-
 test "the full store's change does all that the fault tests need it to" with scenarios {
   with_tool(() => {
     init_full_store()
     expect ok("import change.csv") == "gave up r1 to make room\n"
-    expect scenarios.read_file_bytes("shots.store/live")?.size == 4 * 4096
-    expect scenarios.read_file_bytes("shots.store/side")?.size == 2 * 4096
+    expect store_file("live").size == 4 * 4096
+    expect store_file("side").size == 2 * 4096
   })
 }
 
@@ -463,26 +459,6 @@ test "on a full disk, an edit fails, costs no snapshot and leaves the store read
   })
 }
 
-type Damage = flipped_bit | cut_short | emptied
-
-fn damage_file(name: Str, damage: Damage) {
-  var contents = scenarios.read_file_bytes("shots.store/{name}") else panic("the store has it")
-  match damage {
-    // The last byte of a page is padding, so only the checksum can notice.
-    :flipped_bit => contents[contents.size - 1] ^= 1
-    :cut_short => _ = contents.pop()
-    :emptied => contents.clear()
-  }
-
-  write_file("shots.store/{name}", contents)
-}
-
-const file_names: List<Text> = ["live", "side", "catalog"]
-
-fn store_files() -> List<List<u8>?> {
-  file_names.map(name => scenarios.read_file_bytes("shots.store/{name}"))
-}
-
 test "a damaged catalog stops every command, and is left as it is" with scenarios {
   damage = each(Damage.all)
   with_tool(() => {
@@ -546,9 +522,9 @@ test "a catalog from another day neither hides newer shots nor lets an edit eras
     init_three_pages(1)
     _ = ok("snapshot signed --protect")
     reviewed = ok("list")
-    backup = scenarios.read_file_bytes("shots.store/catalog") else panic("the store has it")
+    backup = store_file("catalog")
     _ = ok("set d --note {"x".repeat(2000)}")
-    write_file("shots.store/catalog", backup)
+    write_store_file("catalog", backup)
     before = store_files()
     for command in ["list", "set a --frames 1", "snapshot r1", "shrink 0"] {
       expect run_command(command) == failure(
@@ -562,33 +538,24 @@ test "a catalog from another day neither hides newer shots nor lets an edit eras
   })
 }
 
-// Kills an edit just after its commit, before it has written a page.
-fn kill_after_commit(command: Str) {
-  _ = simulate(replay: "crash(Disk.write_at, 2)", () => run_command(command))
-}
-
-fn backup_of(name: Str) -> List<u8> {
-  scenarios.read_file_bytes("shots.store/{name}") else panic("the store has it")
-}
-
 test "a catalog that was backed up after a kill neither hides newer shots nor erases them"
     with scenarios {
   with_tool(() => {
     for command in ["init", "set A --status layout"] { _ = ok(command) }
     kill_after_commit("set A --status anim")
-    backup = backup_of("catalog")
+    backup = store_file("catalog")
     expect backup.size > 4096 and ok("list A").contains("anim")
 
     _ = ok("set B --status ok")
-    (newer, listing) = (backup_of("catalog"), ok("list"))
-    write_file("shots.store/catalog", backup)
+    (newer, listing) = (store_file("catalog"), ok("list"))
+    write_store_file("catalog", backup)
     before = store_files()
     for command in ["list", "set C"] {
       expect run_command(command) == failure(3, "page 0 of the live file is damaged")
     }
 
     expect store_files() == before
-    write_file("shots.store/catalog", newer)
+    write_store_file("catalog", newer)
     expect ok("list") == listing
   })
 }
@@ -602,9 +569,9 @@ test "a catalog from the day of a kill stops every change, and its reviews still
     reviewed = ok("list --at r2")
     kill_after_commit("import change.csv")
     _ = ok("priority r3 1")  // This saves the catalog again, with the edit still waiting.
-    backup = backup_of("catalog")
+    backup = store_file("catalog")
     _ = ok(later)
-    write_file("shots.store/catalog", backup)
+    write_store_file("catalog", backup)
     before = store_files()
     for command in [
       "list", "diff r2", "set a --dry-run", "restore r2 --all", "snapshot r4", "shrink 2",
@@ -634,7 +601,7 @@ test "whichever blocks of a page a power cut leaves, the store opens by itself" 
     (unwritten, written) = (live_blocks("shots.store"), live_blocks("rehearsal"))
     kill_after_commit(killed)
 
-    var live = if is_new_page { backup_of("live") } else { [] }
+    var live = if is_new_page { store_file("live") } else { [] }
     for block in [first, middle] + List.filled(6, rest) {
       at = live.size / 512
       live.extend(match block {
@@ -644,16 +611,16 @@ test "whichever blocks of a page a power cut leaves, the store opens by itself" 
       })
     }
 
-    write_file("shots.store/live", live)
+    write_store_file("live", live)
     if is_earlier_release {
-      var saved = catalog_file.decode(backup_of("catalog")) else panic("it was just saved")
+      var saved = catalog_file.decode(store_file("catalog")) else panic("it was just saved")
       saved.old_blocks.by_page.clear()
-      write_file("shots.store/catalog", saved.encode())
+      write_store_file("catalog", saved.encode())
     }
 
     expect views_of("shots.store") == after
     _ = ok(killed)
-    expect backup_of("live") == scenarios.read_file_bytes("rehearsal/live")
+    expect store_file("live") == store_file("live", "rehearsal")
   })
 }
 
@@ -751,21 +718,6 @@ test "a store that's read-only can be listed" with scenarios {
     expect every_listing.map(listing => ok(listing)) == before
     expect run_command("set z").exit_code == 3
   })
-}
-
-// Returns all that a store shows.
-fn views_of(store: Str) -> List<CommandResult> {
-  every_read.map(read => run_command("--store {store} {read}"))
-}
-
-// Runs a command on a copy of a store, and returns its result and what the copy then shows.
-fn rehearse(store: Str, command: Str) -> (CommandResult, List<CommandResult>) {
-  for name in file_names {
-    contents = scenarios.read_file_bytes("{store}/{name}") else panic("the store has it")
-    write_file("rehearsal/{name}", contents)
-  }
-
-  (run_command("--store rehearsal {command}"), views_of("rehearsal"))
 }
 
 fn swap_stores() {
@@ -969,7 +921,7 @@ test "through any history, the list and each review read as they should" (
         expect unpadded(ok("diff {name}")) == model_diff(review.shots, studio.shots)
       }
 
-      expect side_bytes() <= studio.limit * 4096
+      expect store_file("side").size <= studio.limit * 4096
     }
   })
 }
@@ -990,16 +942,12 @@ fn expect_right_or_refused(listing: Str) {
   expect ok("list") == listing
 }
 
-fn restore_file(name: Str, contents: List<u8>?) {
-  write_file("shots.store/{name}", contents else panic("the store had it"))
-}
-
 test "if one file is restored from any earlier day, no shot goes missing without a word" (
   actions: Actions,
 ) with scenarios {
   with_tool(() => {
     _ = ok("init")
-    var studio = Studio { limit: 256 }, backups = List<List<List<u8>?>>()
+    var studio = Studio { limit: 256 }, backups = List<Map<Text, List<u8>>>()
     for step, action in actions {
       backups.push_unique(store_files())
       studio.act(action, step)
@@ -1008,8 +956,8 @@ test "if one file is restored from any earlier day, no shot goes missing without
     (today, listing) = (store_files(), ok("list"))
     for backup in backups {
       for stale in file_names {
-        for at, name in file_names {
-          restore_file(name, if name == stale { backup[at] } else { today[at] })
+        for name in file_names {
+          write_store_file(name, if name == stale { backup[name] } else { today[name] })
         }
 
         expect_right_or_refused(listing)
@@ -1037,15 +985,15 @@ test "while the catalog and the live file are from different days, no command er
     var studio = Studio { limit: 256 }, backups = List<(List<u8>, List<u8>)>()
     opening: List<Action> = [:set(:a, :short), :snapshot(:r1, true)]
     for step, action in opening + actions {
-      backups.push_unique((backup_of("live"), backup_of("catalog")))
+      backups.push_unique((store_file("live"), store_file("catalog")))
       studio.act(action, step)
     }
 
-    today = (backup_of("live"), backup_of("catalog"))
+    today = (store_file("live"), store_file("catalog"))
     for backup in backups {
       if backup.0 == today.0 { continue }
-      write_file("shots.store/live", if is_catalog_stale { today.0 } else { backup.0 })
-      write_file("shots.store/catalog", if is_catalog_stale { backup.1 } else { today.1 })
+      write_store_file("live", if is_catalog_stale { today.0 } else { backup.0 })
+      write_store_file("catalog", if is_catalog_stale { backup.1 } else { today.1 })
       before = store_files()
       for command in page_changes {
         exit_code = run_command(command).exit_code
@@ -1056,16 +1004,9 @@ test "while the catalog and the live file are from different days, no command er
       }
 
       for command in catalog_changes { _ = run_command(command) }
-      expect store_files()[..2] == before[..2]
+      expect store_file("live") == before["live"] and store_file("side") == before["side"]
     }
   })
-}
-
-// Returns the live file in the blocks that a disk writes whole, and zeros after its end.
-fn live_blocks(store: Str) -> List<List<u8>> {
-  var live = scenarios.read_file_bytes("{store}/live") else panic("the store has it")
-  live.grow_to(8 * 4096, 0)
-  live.chunks(512).map(block => copy block)
 }
 
 test "a catalog from the day of a kill shows today's list, or is refused" (
@@ -1093,7 +1034,7 @@ test "a catalog from the day of a kill shows today's list, or is refused" (
     _ = rehearse("shots.store", killed)
     (unwritten, written) = (live_blocks("shots.store"), live_blocks("rehearsal"))
     kill_after_commit(killed)
-    (backup, waiting) = (backup_of("catalog"), ok("list"))
+    (backup, waiting) = (store_file("catalog"), ok("list"))
 
     for step, action in later {
       studio.act(action, 100 + step)
@@ -1102,9 +1043,9 @@ test "a catalog from the day of a kill shows today's list, or is refused" (
       // If the later edits have only undone some of the killed one, it may as well be half written.
       blocks = live_blocks("shots.store")
       is_half_written = every at, block in blocks { block == unwritten[at] or block == written[at] }
-      write_file("shots.store/catalog", backup)
+      write_store_file("catalog", backup)
       expect_right_or_refused(if is_half_written { waiting } else { listing })
-      for at, name in file_names { restore_file(name, today[at]) }
+      for name in file_names { write_store_file(name, today[name]) }
     }
   })
 }
@@ -1201,7 +1142,7 @@ test "a shot that moved page, and was changed back, doesn't differ" with scenari
       _ = ok(command)
     }
 
-    expect scenarios.read_file_bytes("shots.store/live")?.size == 2 * 4096
+    expect store_file("live").size == 2 * 4096
     expect ok("diff lun") == no_differences
   })
 }
@@ -1212,7 +1153,7 @@ test "a diff is stopped by just what stops a listing of either side" with scenar
     init_full_store()
     match trouble {
       "given up" => _ = ok("import change.csv")
-      "long live" => write_file("shots.store/live", (store_files()[0] else []) + [u8(0)])
+      "long live" => write_store_file("live", store_file("live") + [u8(0)])
       else => damage_file(trouble, :flipped_bit)
     }
 
@@ -1265,8 +1206,7 @@ test "a restore removes first, and then sets shots in order of name" with scenar
       _ = ok("--store by-hand {command}")
     }
 
-    expect scenarios.read_file_bytes("shots.store/live")
-      == scenarios.read_file_bytes("by-hand/live")
+    expect store_file("live") == store_file("live", "by-hand")
   })
 }
 
@@ -1293,12 +1233,12 @@ test "an import or a restore leaves the pages that its changes would, made one a
     write_file("sheet.csv", sheet)
     _ = ok("import sheet.csv")
     for step in steps { _ = ok("--store by-hand {step}") }
-    expect backup_of("live") == scenarios.read_file_bytes("by-hand/live")
+    expect store_file("live") == store_file("live", "by-hand")
 
     _ = ok("restore lun --all")
     for at in reviewed.size..imported.size { _ = ok("--store by-hand remove s{at}") }
     for at in 0..reviewed.size { _ = ok("--store by-hand restore lun s{at}") }
-    expect backup_of("live") == scenarios.read_file_bytes("by-hand/live")
+    expect store_file("live") == store_file("live", "by-hand")
   })
 }
 
@@ -1349,15 +1289,6 @@ test "a restore gives up another review, where an edit would give up its source"
       """
     expect run_command("restore mar --all") == run_command("list --at mar")
   })
-}
-
-// Checks that an edit and its dry run are refused alike, and change nothing.
-fn expect_refused(command: Str, exit_code: Int, message: Str) {
-  before = store_files()
-  for flag in ["--dry-run", ""] {
-    expect run_command("{command} {flag}") == failure(exit_code, message)
-    expect store_files() == before
-  }
 }
 
 test "a restore is refused rather than cost a protected review or a higher priority"
@@ -1495,10 +1426,6 @@ test "a dry run or a refusal sees an edit that waits to be put in place, and lea
   })
 }
 
-fn side_bytes() -> Int {
-  scenarios.read_file_bytes("shots.store/side")?.size else panic("the store has it")
-}
-
 test "a shrink gives up reviews as an edit would, and grow raises the limit again" with scenarios {
   with_tool(() => {
     for command in [
@@ -1512,16 +1439,17 @@ test "a shrink gives up reviews as an edit would, and grow raises the limit agai
       expect ok(command) == ""
     }
 
-    expect ok("shrink 1") == "gave up mar to make room\n" and side_bytes() == 4096
+    expect ok("shrink 1") == "gave up mar to make room\n" and store_file("side").size == 4096
     expect run_command("shrink 2")
       == failure(1, "the side area's limit is 1. Raise it with `shots grow`")
     expect ok("snapshots").ends_with("1 of 1 pages used, 0 by protected snapshots\ngiven up: mar\n")
 
     _ = ok("snapshot mer")
-    expect ok("set SH010 --frames 1") == "gave up mer to make room\n" and side_bytes() == 4096
+    expect ok("set SH010 --frames 1") == "gave up mer to make room\n"
+      and store_file("side").size == 4096
     for command in ["grow 2", "snapshot jeu", "set SH010 --frames 2"] { expect ok(command) == "" }
     expect ok("shrink 0") == "gave up lun to make room\ngave up jeu to make room\n"
-    expect side_bytes() == 0
+    expect store_file("side").size == 0
   })
 }
 
@@ -1543,9 +1471,9 @@ test "if the pages in use fit, a shrink costs no review, wherever they lie" with
     before = views_of("shots.store")
     expect ok("shrink {limit}") == ""
     power_loss()
-    expect views_of("shots.store") == before and side_bytes() == file_pages * 4096
+    expect views_of("shots.store") == before and store_file("side").size == file_pages * 4096
     expect ok("snapshots").contains("3 of {limit} pages used")
-    expect scenarios.read_file_bytes("shots.store/catalog") is some(saved) and saved.size < 4096
+    expect store_file("catalog").size < 4096
   })
 }
 
@@ -1570,7 +1498,9 @@ test "a shrink that's refused changes nothing" with scenarios {
 test "the largest limit can be kept or lowered" with scenarios {
   with_tool(() => {
     _ = ok("init --side-pages {1 << 56}")
-    for limit in [1 << 56, 1 << 55, 0] { expect ok("shrink {limit}") == "" and side_bytes() == 0 }
+    for limit in [1 << 56, 1 << 55, 0] {
+      expect ok("shrink {limit}") == "" and store_file("side").size == 0
+    }
   })
 }
 
@@ -1598,7 +1528,8 @@ test "whatever fails, a shrink only succeeds once the space is given back for go
     for command in ["unprotect r4", "priority {kept} 1"] { _ = ok(command) }
     if simulate(() => run_command("shrink {limit}")).exit_code != 0 { _ = ok("shrink {limit}") }
     power_loss()
-    expect side_bytes() == limit * 4096 and ok("snapshots").contains("of {limit} pages used")
+    expect store_file("side").size == limit * 4096
+      and ok("snapshots").contains("of {limit} pages used")
   })
 }
 
@@ -1626,7 +1557,9 @@ test "a shrink that isn't put in place names its victims, and can be run again" 
     })
 
     expect ok("list --at r4") == reviewed
-    expect ok("shrink 2") == "" and side_bytes() == 2 * 4096 and ok("list --at r4") == reviewed
+    expect ok("shrink 2") == ""
+      and store_file("side").size == 2 * 4096
+      and ok("list --at r4") == reviewed
   })
 }
 
@@ -1643,7 +1576,7 @@ test "a shrink finishes an edit that waits to be put in place, unless it's refus
     expect run_command("shrink 1").exit_code == 4 and run_command("shrink 9").exit_code == 1
     expect store_files() == files
     expect ok("shrink 2") == "gave up r2 to make room\ngave up r3 to make room\n"
-    expect (ok("list"), ok("list --at r4")) == listings and side_bytes() == 2 * 4096
+    expect (ok("list"), ok("list --at r4")) == listings and store_file("side").size == 2 * 4096
   })
 }
 
@@ -1665,14 +1598,14 @@ test "with an old catalog, a shrink reports damage before any refusal, and erase
   limit = each(8, 0, 9)
   with_tool(() => {
     for command in ["init --side-pages 8", "set A --status 1"] { _ = ok(command) }
-    (backup, reviewed) = (backup_of("catalog"), ok("list"))
+    (backup, reviewed) = (store_file("catalog"), ok("list"))
     for command in ["snapshot lun --protect", "set A --status 2"] { _ = ok(command) }
-    newer = backup_of("catalog")
-    write_file("shots.store/catalog", backup)
+    newer = store_file("catalog")
+    write_store_file("catalog", backup)
     before = store_files()
     expect run_command("shrink {limit}") == failure(3, "page 0 of the live file is damaged")
     expect store_files() == before
-    write_file("shots.store/catalog", newer)
+    write_store_file("catalog", newer)
     expect ok("list --at lun") == reviewed
   })
 }
