@@ -4,8 +4,9 @@ import sim
 import tasks
 import ./catalog_file
 import ./scenes/store {
-  Damage, damage_file, every_read, expect_refused, file_names, kill_after_commit, live_blocks,
-  rehearse, store_file, store_files, views_of, write_store_file,
+  Damage, expect_left_waiting, side_sync_fails, live_sync_fails, damage_file, every_read,
+  expect_refused, file_names, kill_after_commit, live_blocks, rehearse, store_file, store_files,
+  views_of, write_store_file,
 }
 import server/scenarios {
   CommandResult, HostProcess, check_all_or_nothing, check_concurrent, power_loss, set_disk_fault,
@@ -315,8 +316,6 @@ test "one import can change a shot and fill its page, beside a protected review"
     }
 
     expect ok("diff lun").ends_with("2 added, 0 removed, 1 changed\n")
-    write_store_file("live", "not the live file\n")
-    expect run_command("shrink 2") == failure(3, "page 0 of the live file is damaged")
   })
 }
 
@@ -437,8 +436,8 @@ test "a protected snapshot outlasts faults in several commands, and a power cut"
 test "a new page isn't lost because its first sync failed" with scenarios {
   with_tool(() => {
     init_full_store()
-    simulate(replay: "error(Disk.sync_yielding, 5, failed(other))", () => {
-      expect run_command("import change.csv").stderr.contains("the edit is saved")
+    simulate(replay: live_sync_fails, () => {
+      expect_left_waiting("import change.csv", "live")
       _ = ok("set b --frames 777")
     })
 
@@ -1403,9 +1402,7 @@ test "a dry run or a refusal sees an edit that waits to be put in place, and lea
     with scenarios {
   with_tool(() => {
     init_full_store()
-    simulate(replay: "error(Disk.sync_yielding, 5, failed(other))", () => {
-      expect run_command("import change.csv").stderr.contains("the edit is saved")
-    })
+    simulate(replay: live_sync_fails, () => expect_left_waiting("import change.csv", "live"))
 
     _ = ok("snapshot r4 --priority 1")
     before = store_files()
@@ -1550,9 +1547,10 @@ test "a shrink that isn't put in place names its victims, and can be run again" 
   with_tool(() => {
     init_grown_store()
     reviewed = ok("list --at r4")
-    simulate(replay: "error(Disk.sync_yielding, 4, failed(other))", () => {
+    simulate(replay: side_sync_fails, () => {
       outcome = run_command("shrink 2")
       expect outcome.exit_code == 3 and outcome.stderr.starts_with("shots: the new limit is saved")
+      expect outcome.stderr.contains("shots.store/side")
       expect outcome.stderr.ends_with("It gave up r2 to make room. Run the shrink again\n")
     })
 
@@ -1566,9 +1564,7 @@ test "a shrink that isn't put in place names its victims, and can be run again" 
 test "a shrink finishes an edit that waits to be put in place, unless it's refused" with scenarios {
   with_tool(() => {
     init_grown_store()
-    simulate(replay: "error(Disk.sync_yielding, 4, failed(other))", () => {
-      expect run_command("set b --frames 7").stderr.contains("the edit is saved")
-    })
+    simulate(replay: side_sync_fails, () => expect_left_waiting("set b --frames 7", "side"))
 
     power_loss()
     files = store_files()
@@ -1577,6 +1573,19 @@ test "a shrink finishes an edit that waits to be put in place, unless it's refus
     expect store_files() == files
     expect ok("shrink 2") == "gave up r2 to make room\ngave up r3 to make room\n"
     expect (ok("list"), ok("list --at r4")) == listings and store_file("side").size == 2 * 4096
+  })
+}
+
+test "a live file that's shorter than a page stops a shrink that would move nothing"
+    with scenarios {
+  with_tool(() => {
+    init_three_pages(2)
+    for command in ["snapshot lun --protect", "set a --frames 1", "set b --frames 1"] {
+      _ = ok(command)
+    }
+
+    write_store_file("live", "not the live file\n")
+    expect run_command("shrink 2") == failure(3, "page 0 of the live file is damaged")
   })
 }
 

@@ -72,3 +72,14 @@ pub fn expect_refused(command: Str, exit_code: Int, message: Str) {
 pub fn kill_after_commit(command: Str) {
   _ = simulate(replay: "crash(Disk.write_at, 2)", () => run_command(command))
 }
+
+// Faults to replay in a command that changes the side file. It syncs the folder as it opens the
+// store, the new catalog and the folder again as it commits, and then `side`, and then `live`.
+pub const side_sync_fails = "error(Disk.sync_yielding, 4, failed(other))"
+pub const live_sync_fails = "error(Disk.sync_yielding, 5, failed(other))"
+
+// Runs an edit that's committed, but that warns of a failure in this file as it's put in place.
+pub fn expect_left_waiting(command: Str, file_name: Str) {
+  warning = run_command(command).stderr
+  expect warning.contains("the edit is saved") and warning.contains("shots.store/{file_name}")
+}
