@@ -2,21 +2,26 @@
 import file_details
 import sim
 import tasks
-import ./catalog_file
-import ./scenes/store {
-  Damage, expect_left_waiting, side_sync_fails, live_sync_fails, damage_file, every_read,
-  expect_refused, file_names, kill_after_commit, live_blocks, rehearse, store_file, store_files,
-  views_of, write_store_file,
-}
 import server/scenarios {
-  CommandResult, HostProcess, check_all_or_nothing, check_concurrent, power_loss, set_disk_fault,
-  run_command, start_command, write_file,
+  CommandResult, HostProcess, check_all_or_nothing, check_concurrent, power_loss, run_command,
+  set_disk_fault, start_command, write_file,
 }
+import /src/catalog_file
+import ./scenes/samples {
+  catalog_changes, init_full_store, init_grown_store, init_three_pages, init_two_reviews,
+  init_wrong_import, page_changes, wrong_import_reads,
+}
+import ./scenes/store {
+  Damage, damage_file, every_read, expect_left_waiting, expect_refused, file_names,
+  kill_after_commit, live_blocks, live_sync_fails, rehearse, side_sync_fails, store_file,
+  store_files, views_of, write_store_file,
+}
+import ./scenes/studio { Action, Actions, Key, Length, Studio }
 
-fn with_tool(scene: fn()) { scenarios.run(main, autostart: false, scene) }
+pub fn with_tool(scene: fn()) { scenarios.run(main, autostart: false, scene) }
 
 // Runs a command that has to succeed, and returns what it printed.
-fn ok(arguments: Str) -> Text {
+pub fn ok(arguments: Str) -> Text {
   outcome = run_command(arguments)
   expect outcome.stderr == "" and outcome.exit_code == 0
   outcome.stdout
@@ -24,6 +29,13 @@ fn ok(arguments: Str) -> Text {
 
 pub fn failure(exit_code: Int, message: Str) -> CommandResult {
   CommandResult { exit_code, stderr: "shots: {message}\n" }
+}
+
+pub const no_differences = "0 added, 0 removed, 0 changed\n"
+
+// Returns the words of each line of a command's table, after the heading.
+pub fn rows_of(command: Str) -> List<List<Text>> {
+  ok(command).lines()[1..].map(line => line.words().map(word => copy word))
 }
 
 test "shots are added, edited, listed and removed" with scenarios {
@@ -43,12 +55,6 @@ test "shots are added, edited, listed and removed" with scenarios {
     expect run_command("list SH020") == failure(1, "there's no shot named SH020")
     expect run_command("remove SH020") == failure(1, "there's no shot named SH020")
   })
-}
-
-// Makes a store in which the shots a, b and c have a page each.
-fn init_three_pages(side_pages: Int) {
-  _ = ok("init --side-pages {side_pages}")
-  for name in ["a", "b", "c"] { _ = ok("set {name} --note {"x".repeat(2000)}") }
 }
 
 test "a snapshot shows the list as it stood" with scenarios {
@@ -364,27 +370,6 @@ test "a reader that goes away ends the tool with 141" with scenarios {
     process = start_command("list")
     process.close_output()
     expect process.wait_for_exit(1m) == 141
-  })
-}
-
-// Fills a side area of two pages. `change.csv` then has to give up r1 and reuse its slot, overwrite
-// a page that r2 and r3 share, and add a page.
-fn init_full_store() {
-  init_three_pages(2)
-  _ = ok("snapshot r1")
-  _ = ok("set a --frames 1")
-  _ = ok("snapshot r2 --protect")
-  _ = ok("set b --frames 1")
-  _ = ok("snapshot r3")
-  write_file("change.csv", "shot;note\nc;changed\nd;{"y".repeat(3050)}\n")
-}
-
-test "the full store's change does all that the fault tests need it to" with scenarios {
-  with_tool(() => {
-    init_full_store()
-    expect ok("import change.csv") == "gave up r1 to make room\n"
-    expect store_file("live").size == 4 * 4096
-    expect store_file("side").size == 2 * 4096
   })
 }
 
@@ -750,181 +735,6 @@ test "whenever two stores swap names, a command acts on one and leaves the other
   })
 }
 
-type Key = a | b | c
-type Review = r1 | r2 | r3
-type SidePages = Size where it <= 3
-
-// Two short shots share a page, and a long one has to move to its own.
-table Length | bytes: Size {
-  short      | 1200
-  long       | 3000
-}
-
-type Action =
-  | set(Key, Length)
-  | remove(Key)
-  | snapshot(Review, is_protected: Bool)
-  | restore(Review, Key?)
-  | unprotect(Review)
-  | drop(Review)
-  | set_limit(SidePages)
-  | power_loss
-
-type Actions = List<Action> where it.size <= 16
-
-data Reviewed { shots: Map<Text, Text>, listing: Text, is_protected: Bool }
-
-// What the coordinators expect to see: each shot's words, and each review's whole listing.
-data Studio { limit: Size, shots: Map<Text, Text> = Map(), reviews: Map<Text, Reviewed> = Map() }
-
-// Returns the lines of a diff, with single spaces between their words.
-fn model_diff(before: Map<Text, Text>, after: Map<Text, Text>) -> List<Text> {
-  var lines = List<Text>(), added = 0, removed = 0, changed = 0
-  for name in ["a", "b", "c"] {
-    if before.get(name) == after.get(name) { continue }
-    if not before.has(name) {
-      added += 1
-      lines.push("{name} added")
-    } else if not after.has(name) {
-      removed += 1
-      lines.push("{name} removed")
-    } else {
-      changed += 1
-      (was, now) = (before[name].words().list(), after[name].words().list())
-      for (at, field) in [(1, "frames"), (2, "note")] {
-        if was[at] != now[at] { lines.push("{name} changed {field} {was[at]} {now[at]}") }
-      }
-    }
-  }
-
-  if not lines.is_empty() { lines.insert(0, "shot change field before after") }
-  lines + ["{added} added, {removed} removed, {changed} changed"]
-}
-
-fn unpadded(output: Str) -> List<Text> { output.lines().map(line => line.words().list().join(" ")) }
-
-// Tries an edit that should leave the `wanted` shots, and then runs it. Forgets the reviews that it
-// says were given up.
-fn Studio.run_edit(edit self, command: Str, wanted: Map<Text, Text>, source: Str? = none) {
-  before = store_files()
-  tried = run_command("{command} --dry-run")
-  expect store_files() == before
-
-  outcome = run_command(command)
-  if outcome.exit_code == 4 {
-    expect store_files() == before and tried == outcome
-    expect source is not none or @reviews.any((_, review) => review.is_protected)
-    return
-  }
-
-  expect outcome.exit_code == 0
-  var foretold = model_diff(@shots, wanted), printed = unpadded(outcome.stdout)
-  if source is not none { expect printed.remove(0) == foretold.last() }
-  for line in printed {
-    name = line.trim_prefix("gave up ").trim_suffix(" to make room")
-    victim = @reviews.swap_remove(name)
-    expect victim?.is_protected == false and source != name
-    foretold.push("would give up {name} to make room")
-  }
-
-  expect tried.exit_code == 0 and unpadded(tried.stdout) == foretold
-  @shots = wanted
-}
-
-fn Studio.shrink(edit self, pages: Size) {
-  before = store_files()
-  outcome = run_command("shrink {pages}")
-  if outcome.exit_code == 4 {
-    expect store_files() == before and @reviews.any((_, review) => review.is_protected)
-    return
-  }
-
-  expect outcome.exit_code == 0
-  for line in outcome.stdout.lines() {
-    victim = @reviews.swap_remove(line.trim_prefix("gave up ").trim_suffix(" to make room"))
-    expect victim?.is_protected == false
-  }
-
-  @limit = pages
-}
-
-// Returns the words of each line of a command's table, after the heading.
-fn rows_of(command: Str) -> List<List<Text>> {
-  ok(command).lines()[1..].map(line => line.words().map(word => copy word))
-}
-
-fn Studio.act(edit self, action: Action, step: Int) {
-  var wanted = copy @shots
-  match action {
-    :set(key, length) => {
-      note = "x".repeat(length.bytes)
-      wanted[key.name] = "{key.name} {step} {note}"
-      @run_edit("set {key.name} --frames {step} --note {note}", wanted)
-    }
-    :remove(key) => if wanted.swap_remove(key.name) is not none {
-      @run_edit("remove {key.name}", wanted)
-    }
-    :restore(review, none) => if @reviews.get(review.name) is some(source) {
-      @run_edit("restore {review.name} --all", source.shots, review.name)
-    }
-    :restore(review, some(key)) => if @reviews.get(review.name) is some(source) {
-      match source.shots.get(key.name) {
-        some(words) => wanted[key.name] = words
-        none => if wanted.swap_remove(key.name) is none { return }
-      }
-
-      @run_edit("restore {review.name} {key.name}", wanted, review.name)
-    }
-    :snapshot(review, is_protected) => if not @reviews.has(review.name) {
-      _ = ok("snapshot {review.name} {if is_protected { "--protect" } else { "" }}")
-      @reviews[review.name] = Reviewed { shots: @shots, listing: ok("list"), is_protected }
-    }
-    :unprotect(review) => if edit @reviews.get(review.name) is some(reviewed) {
-      _ = ok("unprotect {review.name}")
-      reviewed.is_protected = false
-    }
-    :drop(review) => if @reviews.get(review.name)?.is_protected == false {
-      row = copy rows_of("snapshots").first_where(row => row[0] == review.name)
-        else panic("it's listed")
-      expect ok("drop {review.name}").starts_with("freed {row[7]} page")
-      _ = @reviews.swap_remove(review.name)
-    }
-    :set_limit(pages) => if pages > @limit {
-      _ = ok("grow {pages}")
-      @limit = pages
-    } else {
-      @shrink(pages)
-    }
-    :power_loss => power_loss()
-  }
-}
-
-test "through any history, the list and each review read as they should" (
-  side_pages: SidePages,
-  actions: Actions,
-) with scenarios {
-  with_tool(() => {
-    _ = ok("init --side-pages {side_pages}")
-    var studio = Studio { limit: side_pages }
-    opening: List<Action> = [
-      :set(:a, :short),
-      :set(:b, :short),
-      :set(:c, :long),
-      :snapshot(:r1, false),
-    ]
-    for step, action in opening + actions {
-      studio.act(action, step)
-      expect rows_of("list").map(row => row.join(" ")) == studio.shots.values().sorted()
-      for name, review in studio.reviews {
-        expect ok("list --at {name}") == review.listing
-        expect unpadded(ok("diff {name}")) == model_diff(review.shots, studio.shots)
-      }
-
-      expect store_file("side").size <= studio.limit * 4096
-    }
-  })
-}
-
 // Checks that the store either lists and keeps these shots, or reports damage and is left alone.
 fn expect_right_or_refused(listing: Str) {
   listed = run_command("list")
@@ -964,15 +774,6 @@ test "if one file is restored from any earlier day, no shot goes missing without
     }
   })
 }
-
-const page_changes: List<Text> = [
-  "set z", "remove a", "import z.csv", "restore r1 --all", "shrink 0", "shrink 1", "shrink 256",
-  "shrink 257",
-]
-
-const catalog_changes: List<Text> = [
-  "snapshot r4", "protect r1", "unprotect r1", "priority r1 1", "drop r1", "grow 300",
-]
 
 test "while the catalog and the live file are from different days, no command erases a page" (
   actions: Actions,
@@ -1047,25 +848,6 @@ test "a catalog from the day of a kill shows today's list, or is refused" (
       for name in file_names { write_store_file(name, today[name]) }
     }
   })
-}
-
-const no_differences = "0 added, 0 removed, 0 changed\n"
-
-// Between lun and mar, SH010 is changed, SH020 removed and SH030 added. SH040 stays as it is.
-fn init_two_reviews() {
-  for command in [
-    "init",
-    "set SH040",
-    "set SH020",
-    "set SH010 --status layout --frames 48",
-    "snapshot lun",
-    "set SH030",
-    "remove SH020",
-    "set SH010 --status anim --frames 60",
-    "snapshot mar",
-  ] {
-    expect ok(command) == ""
-  }
 }
 
 test "a diff compares a review with today's list, or with any review" with scenarios {
@@ -1241,28 +1023,6 @@ test "an import or a restore leaves the pages that its changes would, made one a
   })
 }
 
-// Fills a side area of one page for lun, so that the next edit has to give up lun or mar.
-fn init_wrong_import() {
-  header = "shot;status;artist;frames;note\n"
-  write_file(
-    "lun.csv",
-    header + "SH020;layout;Léo;96;à revoir\nSH010;layout;Chloé;48;\nSH040;ok;Léo;12;\n",
-  )
-  write_file(
-    "mar.csv",
-    header + "SH030;layout;;24;\nSH020;layout;Inès;96;\nSH010;anim;Chloé;120;\n",
-  )
-  for command in [
-    "init --side-pages 1",
-    "import lun.csv",
-    "snapshot lun",
-    "import mar.csv",
-    "snapshot mar",
-  ] {
-    expect ok(command) == ""
-  }
-}
-
 test "a restore gives up another review, where an edit would give up its source" with scenarios {
   with_tool(() => {
     init_wrong_import()
@@ -1332,8 +1092,6 @@ test "damage on either side stops a restore, even of a shot on a sound page" wit
     expect_refused("restore r1 a", 3, "{place} of the {file} file is damaged")
   })
 }
-
-const wrong_import_reads: List<Text> = ["list", "list --at lun", "list --at mar", "snapshots"]
 
 test "whatever fails, a restore happens whole or not at all" with scenarios {
   with_tool(() => {
@@ -1448,17 +1206,6 @@ test "a shrink gives up reviews as an edit would, and grow raises the limit agai
     expect ok("shrink 0") == "gave up lun to make room\ngave up jeu to make room\n"
     expect store_file("side").size == 0
   })
-}
-
-// Leaves four slots in the side file. The first is free, and the others are r2's, r3's and r4's.
-fn init_grown_store() {
-  init_three_pages(8)
-  for review in 1..=4 {
-    _ = ok("snapshot r{review}")
-    _ = ok("set a --frames {review}")
-  }
-
-  for command in ["protect r4", "drop r1"] { _ = ok(command) }
 }
 
 test "if the pages in use fit, a shrink costs no review, wherever they lie" with scenarios {
