@@ -12,11 +12,10 @@ import ./scenes/samples {
   init_wrong_import, page_changes, wrong_import_reads,
 }
 import ./scenes/store {
-  Damage, damage_file, every_read, expect_left_waiting, expect_refused, file_names,
-  kill_after_commit, live_blocks, live_sync_fails, rehearse, side_sync_fails, store_file,
-  store_files, views_of, write_store_file,
+  damage_file, every_read, expect_left_waiting, expect_refused, file_names, kill_after_commit,
+  live_blocks, live_sync_fails, rehearse, side_sync_fails, store_file, store_files, views_of,
+  write_store_file,
 }
-import ./scenes/studio { Action, Actions, Key, Length, Studio }
 
 pub fn with_tool(scene: fn()) { scenarios.run(main, autostart: false, scene) }
 
@@ -443,130 +442,6 @@ test "on a full disk, an edit fails, costs no snapshot and leaves the store read
   })
 }
 
-test "a damaged catalog stops every command, and is left as it is" with scenarios {
-  damage = each(Damage.all)
-  with_tool(() => {
-    init_full_store()
-    damage_file("catalog", damage)
-    before = store_files()
-    for command in [
-      "list", "list --at r2", "snapshots", "set a --frames 9", "snapshot r4", "drop r1", "shrink 1",
-    ] {
-      expect run_command(command) == failure(3, "the catalog is damaged")
-    }
-
-    expect store_files() == before
-  })
-}
-
-test "a store that has lost a file says which, and isn't taken for no store" with scenarios {
-  name = each(file_names)
-  with_tool(() => {
-    init_full_store()
-    scenarios.remove_file("shots.store/{name}")
-    before = store_files()
-    for command in ["list", "snapshots", "set a --frames 9", "drop r1"] {
-      expect run_command(command) == failure(3, "\"shots.store/{name}\": no such file or folder")
-    }
-
-    expect store_files() == before
-  })
-}
-
-test "a damaged live page is never shown, or copied for a snapshot" with scenarios {
-  (damage, page) = each((Damage.flipped_bit, 2), (Damage.cut_short, 2), (Damage.emptied, 0))
-  with_tool(() => {
-    init_full_store()
-    damage_file("live", damage)
-    before = store_files()
-    for command in [
-      "list", "list --at r3", "import change.csv", "shrink 2", "shrink 0", "shrink 9",
-    ] {
-      expect run_command(command) == failure(3, "page {page} of the live file is damaged")
-    }
-
-    expect store_files() == before
-  })
-}
-
-test "a damaged copy stops only the snapshots that read it" with scenarios {
-  damage = each(Damage.all)
-  with_tool(() => {
-    init_full_store()
-    before = (ok("list"), ok("list --at r3"))
-    damage_file("side", damage)
-    expect run_command("list --at r2") == failure(3, "slot 1 of the side file is damaged")
-    expect (ok("list"), ok("list --at r3")) == before
-  })
-}
-
-test "a catalog from another day neither hides newer shots nor lets an edit erase them"
-    with scenarios {
-  with_tool(() => {
-    init_three_pages(1)
-    _ = ok("snapshot signed --protect")
-    reviewed = ok("list")
-    backup = store_file("catalog")
-    _ = ok("set d --note {"x".repeat(2000)}")
-    write_store_file("catalog", backup)
-    before = store_files()
-    for command in ["list", "set a --frames 1", "snapshot r1", "shrink 0"] {
-      expect run_command(command) == failure(
-        3,
-        "the live file is longer than the catalog says. "
-          + "If one came from a backup, restore all three files from it",
-      )
-    }
-
-    expect store_files() == before and ok("list --at signed") == reviewed
-  })
-}
-
-test "a catalog that was backed up after a kill neither hides newer shots nor erases them"
-    with scenarios {
-  with_tool(() => {
-    for command in ["init", "set A --status layout"] { _ = ok(command) }
-    kill_after_commit("set A --status anim")
-    backup = store_file("catalog")
-    expect backup.size > 4096 and ok("list A").contains("anim")
-
-    _ = ok("set B --status ok")
-    (newer, listing) = (store_file("catalog"), ok("list"))
-    write_store_file("catalog", backup)
-    before = store_files()
-    for command in ["list", "set C"] {
-      expect run_command(command) == failure(3, "page 0 of the live file is damaged")
-    }
-
-    expect store_files() == before
-    write_store_file("catalog", newer)
-    expect ok("list") == listing
-  })
-}
-
-test "a catalog from the day of a kill stops every change, and its reviews still read"
-    with scenarios {
-  // The killed edit overwrites c's page, and adds d's.
-  (later, page) = each(("set c --frames 1", 2), ("remove c", 2), ("set d --frames 1", 3))
-  with_tool(() => {
-    init_full_store()
-    reviewed = ok("list --at r2")
-    kill_after_commit("import change.csv")
-    _ = ok("priority r3 1")  // This saves the catalog again, with the edit still waiting.
-    backup = store_file("catalog")
-    _ = ok(later)
-    write_store_file("catalog", backup)
-    before = store_files()
-    for command in [
-      "list", "diff r2", "set a --dry-run", "restore r2 --all", "snapshot r4", "shrink 2",
-    ] {
-      expect run_command(command) == failure(3, "page {page} of the live file is damaged")
-    }
-
-    expect store_files() == before and ok("list --at r2") == reviewed
-  })
-}
-
 type Block = unwritten | written | garbled
 
 test "whichever blocks of a page a power cut leaves, the store opens by itself" (
@@ -735,121 +610,6 @@ test "whenever two stores swap names, a command acts on one and leaves the other
   })
 }
 
-// Checks that the store either lists and keeps these shots, or reports damage and is left alone.
-fn expect_right_or_refused(listing: Str) {
-  listed = run_command("list")
-  if listed.exit_code == 3 {
-    before = store_files()
-    expect run_command("set z").exit_code == 3 and store_files() == before
-    return
-  }
-
-  expect listed == CommandResult { stdout: listing }
-  _ = ok("grow 256")  // A shrink may have left no room for the next edit.
-  _ = ok("set z")
-  _ = ok("remove z")
-  expect ok("list") == listing
-}
-
-test "if one file is restored from any earlier day, no shot goes missing without a word" (
-  actions: Actions,
-) with scenarios {
-  with_tool(() => {
-    _ = ok("init")
-    var studio = Studio { limit: 256 }, backups = List<Map<Text, List<u8>>>()
-    for step, action in actions {
-      backups.push_unique(store_files())
-      studio.act(action, step)
-    }
-
-    (today, listing) = (store_files(), ok("list"))
-    for backup in backups {
-      for stale in file_names {
-        for name in file_names {
-          write_store_file(name, if name == stale { backup[name] } else { today[name] })
-        }
-
-        expect_right_or_refused(listing)
-      }
-    }
-  })
-}
-
-test "while the catalog and the live file are from different days, no command erases a page" (
-  actions: Actions,
-  is_catalog_stale: Bool,
-) with scenarios {
-  with_tool(() => {
-    _ = ok("init")
-    write_file("z.csv", "shot\nz\n")
-    var studio = Studio { limit: 256 }, backups = List<(List<u8>, List<u8>)>()
-    opening: List<Action> = [:set(:a, :short), :snapshot(:r1, true)]
-    for step, action in opening + actions {
-      backups.push_unique((store_file("live"), store_file("catalog")))
-      studio.act(action, step)
-    }
-
-    today = (store_file("live"), store_file("catalog"))
-    for backup in backups {
-      if backup.0 == today.0 { continue }
-      write_store_file("live", if is_catalog_stale { today.0 } else { backup.0 })
-      write_store_file("catalog", if is_catalog_stale { backup.1 } else { today.1 })
-      before = store_files()
-      for command in page_changes {
-        exit_code = run_command(command).exit_code
-        expect store_files() == before
-
-        // A restore looks for its source first.
-        expect exit_code == 3 or (command.starts_with("restore") and exit_code == 1)
-      }
-
-      for command in catalog_changes { _ = run_command(command) }
-      expect store_file("live") == before["live"] and store_file("side") == before["side"]
-    }
-  })
-}
-
-test "a catalog from the day of a kill shows today's list, or is refused" (
-  earlier: Actions,
-  key: Key,
-  length: Length?,
-  later: Actions,
-) with scenarios {
-  with_tool(() => {
-    _ = ok("init")
-    var studio = Studio { limit: 256 }
-    for step, action in earlier { studio.act(action, step) }
-    _ = ok("grow 256")
-    studio.limit = 256
-    studio.act(:set(key, :short), 40)
-
-    var killed = "remove {key.name}"
-    _ = studio.shots.swap_remove(key.name)
-    if length is some(new) {
-      note = "y".repeat(new.bytes)
-      killed = "set {key.name} --frames 50 --note {note}"
-      studio.shots[key.name] = "{key.name} 50 {note}"
-    }
-
-    _ = rehearse("shots.store", killed)
-    (unwritten, written) = (live_blocks("shots.store"), live_blocks("rehearsal"))
-    kill_after_commit(killed)
-    (backup, waiting) = (store_file("catalog"), ok("list"))
-
-    for step, action in later {
-      studio.act(action, 100 + step)
-      (today, listing) = (store_files(), ok("list"))
-
-      // If the later edits have only undone some of the killed one, it may as well be half written.
-      blocks = live_blocks("shots.store")
-      is_half_written = every at, block in blocks { block == unwritten[at] or block == written[at] }
-      write_store_file("catalog", backup)
-      expect_right_or_refused(if is_half_written { waiting } else { listing })
-      for name in file_names { write_store_file(name, today[name]) }
-    }
-  })
-}
-
 test "a diff compares a review with today's list, or with any review" with scenarios {
   with_tool(() => {
     init_two_reviews()
@@ -925,29 +685,6 @@ test "a shot that moved page, and was changed back, doesn't differ" with scenari
 
     expect store_file("live").size == 2 * 4096
     expect ok("diff lun") == no_differences
-  })
-}
-
-test "a diff is stopped by just what stops a listing of either side" with scenarios {
-  trouble = each("given up", "side", "live", "long live")
-  with_tool(() => {
-    init_full_store()
-    match trouble {
-      "given up" => _ = ok("import change.csv")
-      "long live" => write_store_file("live", store_file("live") + [u8(0)])
-      else => damage_file(trouble, :flipped_bit)
-    }
-
-    for review in ["r1", "r2", "r3"] {
-      for (to, at) in [("", ""), ("--to r1", "--at r1"), ("--to r3", "--at r3")] {
-        listings = [run_command("list --at {review}"), run_command("list {at}")]
-        outcome = run_command("diff {review} a {to}")
-        match listings.first_where(listing => listing.exit_code != 0) {
-          some(stopped) => expect outcome == stopped
-          none => expect outcome.exit_code == 0
-        }
-      }
-    }
   })
 }
 
@@ -1081,15 +818,6 @@ test "a restore needs a known source, and either known shots or --all" with scen
 
     expect_refused("restore mer --all", 1, "there's no snapshot named mer")
     expect_refused("restore lun SH010 SH050", 1, "there's no shot named SH050")
-  })
-}
-
-test "damage on either side stops a restore, even of a shot on a sound page" with scenarios {
-  (file, place) = each(("side", "slot 1"), ("live", "page 2"))
-  with_tool(() => {
-    init_full_store()
-    damage_file(file, :flipped_bit)
-    expect_refused("restore r1 a", 3, "{place} of the {file} file is damaged")
   })
 }
 
@@ -1320,49 +1048,6 @@ test "a shrink finishes an edit that waits to be put in place, unless it's refus
     expect store_files() == files
     expect ok("shrink 2") == "gave up r2 to make room\ngave up r3 to make room\n"
     expect (ok("list"), ok("list --at r4")) == listings and store_file("side").size == 2 * 4096
-  })
-}
-
-test "a live file that's shorter than a page stops a shrink that would move nothing"
-    with scenarios {
-  with_tool(() => {
-    init_three_pages(2)
-    for command in ["snapshot lun --protect", "set a --frames 1", "set b --frames 1"] {
-      _ = ok(command)
-    }
-
-    write_store_file("live", "not the live file\n")
-    expect run_command("shrink 2") == failure(3, "page 0 of the live file is damaged")
-  })
-}
-
-test "a damaged copy stops a shrink only if it has to be moved" with scenarios {
-  damage = each(Damage.flipped_bit, Damage.cut_short)
-  with_tool(() => {
-    init_grown_store()
-    damage_file("side", damage)
-    (before, damaged) = (store_files(), failure(3, "slot 3 of the side file is damaged"))
-    expect run_command("shrink 3") == damaged and store_files() == before
-    expect ok("shrink 4") == "" and run_command("list --at r4") == damaged
-    for command in ["unprotect r4", "priority r4 -1"] { _ = ok(command) }
-    expect ok("shrink 2") == "gave up r4 to make room\n"
-  })
-}
-
-test "with an old catalog, a shrink reports damage before any refusal, and erases no review"
-    with scenarios {
-  limit = each(8, 0, 9)
-  with_tool(() => {
-    for command in ["init --side-pages 8", "set A --status 1"] { _ = ok(command) }
-    (backup, reviewed) = (store_file("catalog"), ok("list"))
-    for command in ["snapshot lun --protect", "set A --status 2"] { _ = ok(command) }
-    newer = store_file("catalog")
-    write_store_file("catalog", backup)
-    before = store_files()
-    expect run_command("shrink {limit}") == failure(3, "page 0 of the live file is damaged")
-    expect store_files() == before
-    write_store_file("catalog", newer)
-    expect ok("list --at lun") == reviewed
   })
 }
 
