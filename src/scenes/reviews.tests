@@ -77,6 +77,35 @@ test "an edit is refused rather than give up a protected snapshot" with scenario
   })
 }
 
+test "with no side area, a removal is refused until it may cost the review" with scenarios {
+  with_tool(() => {
+    write_file(
+      "shots.tsv",
+      "shot\tstatus\tartist\tframes\tnote\nSH020\tanim\tInès\t96\t\"flou\nraccord\"\n"
+        + "\t\t\t\t\nSH010\tlayout\tChloé\t48\t\n",
+    )
+    for command in ["init --side-pages 0", "import shots.tsv", "snapshot lun --protect"] {
+      expect ok("--store film {command}") == ""
+    }
+
+    refused = run_command("--store film remove SH010")
+    expect refused.exit_code == 4 and refused.stdout == "" and refused.stderr.contains("protected")
+    expect ok("--store film unprotect lun") == ""
+    expect ok("--store film remove SH010") == "gave up lun to make room\n"
+    expect ok("--store film snapshots") == """
+      snapshot  taken (UTC)  protected  priority  copies  shared  frees
+      side area: 0 of 0 pages used, 0 by protected snapshots
+      given up: lun
+
+      """
+    expect ok("--store film list") == """
+      shot   status  artist  frames  note
+      SH020  anim    Inès        96  flou\u{fffd}raccord
+
+      """
+  })
+}
+
 test "growing the side area lets a refused edit through" with scenarios {
   with_tool(() => {
     init_three_pages(0)
