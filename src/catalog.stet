@@ -3,7 +3,7 @@
 part catalog_lemmas, catalog_rules, catalog_saved
 
 import bytes { Bytes }
-import ./eviction
+import ./eviction { kept_by_restore, refuses_restore }
 import ./side_area {
   Move, PageCopy, copies_for, frees_precisely, is_copy_for, occupied, serves, stored_versions,
 }
@@ -427,14 +427,7 @@ pub fn Catalog.overwrite(edit self, checksums: Map<Size, u32>, source: Str? = no
 
   replaced = checksums.keys().map(page => @copy_of(page))
   versions = @versions_after(checksums)
-  kept = match source {
-    some(name) => @survivors_of_restore(versions, @snapshots[@find(name)])
-    none => eviction.choose_survivors(@snapshots, versions, @capacity) else {
-      needed = snapshots.space_needed(versions, protected_among(@snapshots))
-      fail Refusal.side_area_full(needed, @capacity)
-    }
-  }
-
+  kept = @survivors_or_refusal(versions, source)
   given_up = @snapshots.filter(snapshot => not kept.has(snapshot))
   for snapshot in given_up { @given_up.add(snapshot.name) }
   moves = side_area.preserve(edit @slots, replaced, kept)
@@ -461,54 +454,22 @@ pub fn Catalog.overwrite(edit self, checksums: Map<Size, u32>, source: Str? = no
   WritePlan { moves, given_up }
 }
 
-// Makes room as if `source` were protected. If it isn't, that may not cost a higher priority.
-fn Catalog.survivors_of_restore(self, versions: [Readers], source: Snapshot) -> List<Snapshot> {
-  proved require @snapshots.has(source)
-  claim fails == refuses_restore(versions, @snapshots, source, @capacity)
-  claim if succeeds {
-    result == kept_by_restore(versions, @snapshots, source, @capacity)
-  }
-
-  claim if succeeds {
-    in_order(result) and snapshots.space(versions, result) <= @capacity
-  }
-
-  claim if succeeds {
-    result.has(source) and every one in result { @snapshots.has(one) }
-  }
-
-  claim if succeeds {
-    every one in @snapshots {
-      result.has(one)
-        or (not one.is_protected
-          and not one.outranks(source)
-          and eviction.space_to_spare(versions, result, one) > @capacity
-          and every other in result { not are_twins(versions, one, other) })
+// Returns the snapshots that a write keeps, as eviction chooses them, or fails with its refusal.
+fn Catalog.survivors_or_refusal(self, versions: [Readers], source: Str?) -> List<Snapshot> {
+  if source is some(name) {
+    restored = @snapshots[@find(name)]
+    return eviction.choose_restore_survivors(@snapshots, versions, @capacity, restored) catch e {
+      fail match e {
+        :too_large(needed) => Refusal.no_room_for_source(name, needed, @capacity)
+        :outranked(rival) => Refusal.source_outranked(name, rival)
+      }
     }
   }
 
-  weighed = @snapshots.map(one => one.as_weighed(source))
-  proof source_is_weighed_as_protected(versions, @snapshots, source, protected_among(weighed))
-  chosen = eviction.choose_survivors(weighed, versions, @capacity) else {
-    needed = snapshots.space_needed(versions, protected_among(weighed))
-    fail Refusal.no_room_for_source(source.name, needed, @capacity)
+  eviction.choose_survivors(@snapshots, versions, @capacity) else {
+    needed = snapshots.space_needed(versions, protected_among(@snapshots))
+    fail Refusal.side_area_full(needed, @capacity)
   }
-
-  kept = @snapshots.filter(one => chosen.has(one.as_weighed(source)))
-  proof restore_keeps_the_chosen(versions, @snapshots, source, chosen)
-  prove kept == kept_by_restore(versions, @snapshots, source, @capacity)
-  prove every one in @snapshots {
-    kept.has(one)
-      or (not one.is_protected
-        and one.id != source.id
-        and eviction.space_to_spare(versions, chosen, one) > @capacity)
-  }
-
-  if @snapshots.first_where(one => one.outranks(source) and not kept.has(one)) is some(rival) {
-    fail Refusal.source_outranked(source.name, rival.name)
-  }
-
-  kept
 }
 
 fn mark_written(edit live: List<LivePage>, checksums: Map<Size, u32>, next_id: Id) {

@@ -257,67 +257,3 @@ proof fn read_by_any(slots: [PageCopy?], some_snapshots: [Snapshot]) {
   claim snapshots.space(stored_versions(slots), some_snapshots)
     == slots.count(slot => slot is some(held) and is_read(held.readers, some_snapshots))
 }
-
-proof fn source_is_weighed_as_protected(
-  versions: [Readers],
-  all: [Snapshot],
-  source: Snapshot,
-  protected: [Snapshot],
-) {
-  require in_order(all), all.has(source)
-  require protected == all.map(one => one.as_weighed(source)).filter(one => one.is_protected)
-
-  spec weighed = all.map(one => one.as_weighed(source))
-  claim in_order(weighed) and every one in all { weighed.has(one.as_weighed(source)) }
-  claim snapshots.space(versions, protected) == space_with_source(versions, all, source)
-
-  prove every readers in versions {
-    is_read(readers, protected)
-      == (readers.has(source.id) or any one in all { one.is_protected and readers.has(one.id) })
-  }
-}
-
-// What's known of the snapshots that were chosen with the source protected holds without that too.
-proof fn restore_keeps_the_chosen(
-  versions: [Readers],
-  all: [Snapshot],
-  source: Snapshot,
-  chosen: [Snapshot],
-) {
-  require in_order(all), all.has(source)
-  require every one in chosen { all.map(other => other.as_weighed(source)).has(one) }
-  require every one in all.map(other => other.as_weighed(source)) {
-    every other in chosen { chosen.has(one) or not are_twins(versions, one, other) }
-  }
-
-  spec kept = all.filter(one => chosen.has(one.as_weighed(source)))
-  claim in_order(kept) and snapshots.space(versions, kept) <= snapshots.space(versions, chosen)
-  claim every one in all {
-    one.outranks(source)
-      or eviction.space_to_spare(versions, chosen, one)
-        <= eviction.space_to_spare(versions, kept, one)
-  } by {
-    // The source ranks at least as high as such a snapshot, even without being protected.
-    prove every rival in chosen {
-      if not one.outranks(source) and (rival.is_protected or rival.priority >= one.priority) {
-        any other in kept {
-          other.id == rival.id and (other.is_protected or other.priority >= one.priority)
-        }
-      }
-    }
-  }
-
-  claim every one in all {
-    every other in kept { kept.has(one) or not are_twins(versions, one, other) }
-  } by {
-    prove all.map(each_one => each_one.as_weighed(source)).has(one.as_weighed(source))
-    prove chosen.has(other.as_weighed(source))
-    prove kept.has(one) or not are_twins(versions, one.as_weighed(source), other.as_weighed(source))
-  }
-
-  snapshots.ids_rise(all)
-  prove every one in all { one.id != source.id or one == source }
-  prove every one in chosen {
-    any other in kept { one == other.as_weighed(source) }
-  }
-}

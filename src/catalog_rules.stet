@@ -170,33 +170,3 @@ pub spec fn is_marked(
     }
   }
 }
-
-// The snapshots that would stay if `source` were protected.
-spec fn kept_by_restore(
-  versions: [Readers],
-  all: [Snapshot],
-  source: Snapshot,
-  capacity: Int,
-) -> [Snapshot] {
-  chosen = eviction.planned_survivors(versions, all.map(one => one.as_weighed(source)), capacity)
-  all.filter(one => chosen.has(one.as_weighed(source)))
-}
-
-// How many slots the source and the protected snapshots need together.
-spec fn space_with_source(versions: [Readers], all: [Snapshot], source: Snapshot) -> Int {
-  versions.count(
-    readers => readers.has(source.id) or any one in all { one.is_protected and readers.has(one.id) }
-  )
-}
-
-spec fn refuses_restore(
-  versions: [Readers],
-  all: [Snapshot],
-  source: Snapshot,
-  capacity: Int,
-) -> Bool {
-  kept = kept_by_restore(versions, all, source, capacity)
-  space_with_source(versions, all, source) > capacity
-    or (not source.is_protected
-      and any one in all { one.priority > source.priority and not kept.has(one) })
-}

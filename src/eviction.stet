@@ -2,7 +2,7 @@
 part eviction_lemmas, eviction_rules
 
 import ./snapshots {
-  Readers, Snapshot, in_order, protected_among, space, space_freed_by_each, space_needed,
+  Readers, Snapshot, in_order, is_read, protected_among, space, space_freed_by_each, space_needed,
 }
 import ./twins { are_twins, eldest, go_together, goes_with_any, whole_groups }
 
@@ -57,7 +57,71 @@ pub fn choose_survivors(
   twins.find_whole_groups(versions, snapshots, chosen)
 }
 
-// Does the same, but weighs each snapshot alone.
+// Why a restore can't keep its source.
+pub type RestoreConflict = too_large(needed: Int) | outranked(rival: Text)
+
+// Chooses as if `source` were protected. If it isn't, that may not cost a higher priority.
+pub fn choose_restore_survivors(
+  snapshots: [Snapshot],
+  versions: [Readers],
+  capacity: Size,
+  source: Snapshot,
+) -> List<Snapshot> {
+  proved require in_order(snapshots) and snapshots.has(source)
+  claim fails == refuses_restore(versions, snapshots, source, capacity)
+  claim if succeeds {
+    result == kept_by_restore(versions, snapshots, source, capacity)
+  }
+
+  claim if succeeds { in_order(result) and space(versions, result) <= capacity }
+
+  claim if succeeds {
+    result.has(source) and every one in result { snapshots.has(one) }
+  }
+
+  claim if succeeds {
+    every one in snapshots {
+      result.has(one)
+        or (not one.is_protected
+          and not outranks(one, source)
+          and space_to_spare(versions, result, one) > capacity
+          and every other in result { not are_twins(versions, one, other) })
+    }
+  }
+
+  weighed = snapshots.map(one => as_weighed(one, source))
+  proof source_is_weighed_as_protected(versions, snapshots, source, protected_among(weighed))
+  chosen = choose_survivors(weighed, versions, capacity)
+    else fail RestoreConflict.too_large(space_needed(versions, protected_among(weighed)))
+
+  kept = snapshots.filter(one => chosen.has(as_weighed(one, source)))
+  proof restore_keeps_the_chosen(versions, snapshots, source, chosen)
+  prove kept == kept_by_restore(versions, snapshots, source, capacity)
+  prove every one in snapshots {
+    kept.has(one)
+      or (not one.is_protected
+        and one.id != source.id
+        and space_to_spare(versions, chosen, one) > capacity)
+  }
+
+  if snapshots.first_where(one => outranks(one, source) and not kept.has(one)) is some(rival) {
+    fail RestoreConflict.outranked(rival.name)
+  }
+
+  kept
+}
+
+// Returns a snapshot as it's weighed by a restore from `source`.
+fn as_weighed(snapshot: Snapshot, source: Snapshot) -> Snapshot {
+  Snapshot { ..snapshot, is_protected: snapshot.is_protected or snapshot.id == source.id }
+}
+
+// Whether a snapshot may not be given up to keep `source`, because of its priority.
+fn outranks(snapshot: Snapshot, source: Snapshot) -> Bool {
+  not source.is_protected and snapshot.priority > source.priority
+}
+
+// Does what `choose_survivors` does, but weighs each snapshot alone.
 fn choose_lone_survivors(
   snapshots: [Snapshot],
   versions: [Readers],

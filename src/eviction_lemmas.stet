@@ -1,4 +1,5 @@
-// The steps that carry a proof from snapshots that are weighed alone over to their twins.
+// The steps that carry a proof from snapshots that are weighed alone over to their twins,
+// and from an edit over to a restore.
 part of eviction
 
 proof fn groups_go_for_cause(
@@ -97,5 +98,69 @@ proof fn twins_cost_nothing(versions: [Readers], kept: [Snapshot]) {
         space_to_spare(versions, kept, one) <= space(versions, kept)
       }
     }
+  }
+}
+
+proof fn source_is_weighed_as_protected(
+  versions: [Readers],
+  all: [Snapshot],
+  source: Snapshot,
+  protected: [Snapshot],
+) {
+  require in_order(all), all.has(source)
+  require protected == all.map(one => as_weighed(one, source)).filter(one => one.is_protected)
+
+  spec weighed = all.map(one => as_weighed(one, source))
+  claim in_order(weighed) and every one in all { weighed.has(as_weighed(one, source)) }
+  claim space(versions, protected) == space_with_source(versions, all, source)
+
+  prove every readers in versions {
+    is_read(readers, protected)
+      == (readers.has(source.id) or any one in all { one.is_protected and readers.has(one.id) })
+  }
+}
+
+// What's known of the snapshots that were chosen with the source protected holds without that too.
+proof fn restore_keeps_the_chosen(
+  versions: [Readers],
+  all: [Snapshot],
+  source: Snapshot,
+  chosen: [Snapshot],
+) {
+  require in_order(all), all.has(source)
+  require every one in chosen { all.map(other => as_weighed(other, source)).has(one) }
+  require every one in all.map(other => as_weighed(other, source)) {
+    every other in chosen { chosen.has(one) or not are_twins(versions, one, other) }
+  }
+
+  spec kept = all.filter(one => chosen.has(as_weighed(one, source)))
+  claim in_order(kept) and space(versions, kept) <= space(versions, chosen)
+  claim every one in all {
+    outranks(one, source)
+      or space_to_spare(versions, chosen, one) <= space_to_spare(versions, kept, one)
+  } by {
+    // The source ranks at least as high as such a snapshot, even without being protected.
+    prove every rival in chosen {
+      if not outranks(one, source) and (rival.is_protected or rival.priority >= one.priority) {
+        any other in kept {
+          other.id == rival.id and (other.is_protected or other.priority >= one.priority)
+        }
+      }
+    }
+  }
+
+  claim every one in all {
+    every other in kept { kept.has(one) or not are_twins(versions, one, other) }
+  } by {
+    prove all.map(each_one => as_weighed(each_one, source)).has(as_weighed(one, source))
+    prove chosen.has(as_weighed(other, source))
+    prove kept.has(one)
+      or not are_twins(versions, as_weighed(one, source), as_weighed(other, source))
+  }
+
+  snapshots.ids_rise(all)
+  prove every one in all { one.id != source.id or one == source }
+  prove every one in chosen {
+    any other in kept { one == as_weighed(other, source) }
   }
 }

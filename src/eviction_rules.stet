@@ -7,6 +7,36 @@ pub spec fn planned_survivors(versions: [Readers], all: [Snapshot], capacity: In
   whole_groups(versions, all, lone_survivors(versions, eldest(versions, all), capacity))
 }
 
+// The snapshots that would stay if `source` were protected.
+pub spec fn kept_by_restore(
+  versions: [Readers],
+  all: [Snapshot],
+  source: Snapshot,
+  capacity: Int,
+) -> [Snapshot] {
+  chosen = planned_survivors(versions, all.map(one => as_weighed(one, source)), capacity)
+  all.filter(one => chosen.has(as_weighed(one, source)))
+}
+
+// How many slots the source and the protected snapshots need together.
+spec fn space_with_source(versions: [Readers], all: [Snapshot], source: Snapshot) -> Int {
+  versions.count(
+    readers => readers.has(source.id) or any one in all { one.is_protected and readers.has(one.id) }
+  )
+}
+
+pub spec fn refuses_restore(
+  versions: [Readers],
+  all: [Snapshot],
+  source: Snapshot,
+  capacity: Int,
+) -> Bool {
+  kept = kept_by_restore(versions, all, source, capacity)
+  space_with_source(versions, all, source) > capacity
+    or (not source.is_protected
+      and any one in all { one.priority > source.priority and not kept.has(one) })
+}
+
 spec fn without_group(versions: [Readers], all: [Snapshot], victim: Snapshot) -> [Snapshot] {
   all.filter(one => not go_together(versions, one, victim))
 }

@@ -15,16 +15,6 @@ pub data Snapshot {
   is_protected: Bool,
 }
 
-// Returns this snapshot as it's weighed by a restore from `source`.
-pub fn Snapshot.as_weighed(self, source: Snapshot) -> Snapshot {
-  Snapshot { ..self, is_protected: @is_protected or @id == source.id }
-}
-
-// Whether this snapshot may not be given up to keep `other`, because of its priority.
-pub fn Snapshot.outranks(self, other: Snapshot) -> Bool {
-  not other.is_protected and @priority > other.priority
-}
-
 pub fn protected_among(snapshots: [Snapshot]) -> List<Snapshot> {
   claim every snapshot in snapshots { result.has(snapshot) == snapshot.is_protected }
   claim every snapshot in result { snapshots.has(snapshot) }
