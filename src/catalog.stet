@@ -226,15 +226,7 @@ pub fn Catalog.shrink(edit self, capacity: Size) -> ShrinkPlan {
 
   claim if succeeds and occupied(old @slots) <= capacity { result.given_up.is_empty() }
   claim if succeeds {
-    result.given_up == (old @snapshots).filter(snapshot => not @snapshots.has(snapshot))
-  }
-
-  claim if succeeds {
-    every lost in result.given_up {
-      @given_up.has(lost.name)
-        and eviction.space_to_spare(stored, @snapshots, lost) > capacity
-        and every snapshot in @snapshots { not (old self).have_same_pages(lost, snapshot) }
-    }
+    gives_up_for_cause(old self, self, result.given_up, stored, capacity)
   }
 
   // Every snapshot that's retained reads what it read before.
@@ -243,24 +235,22 @@ pub fn Catalog.shrink(edit self, capacity: Size) -> ShrinkPlan {
 
   if capacity > @capacity { fail Refusal.would_grow(@capacity) }
   versions = stored_versions(@slots)
+  prove versions.size == occupied(@slots)
   kept = eviction.choose_survivors(@snapshots, versions, capacity)
     else fail Refusal.limit_too_low(@used_by_protected(), capacity)
 
-  given_up = @snapshots.filter(snapshot => not kept.has(snapshot))
-  for snapshot in given_up { @given_up.add(snapshot.name) }
+  given_up = keep_only(edit @snapshots, kept, edit @given_up)
   prove every lost in given_up {
     every snapshot in kept { not (old self).have_same_pages(lost, snapshot) }
   } by {
     twins_have_same_pages(old self, versions, lost, snapshot)
   }
 
-  proof eviction.all_stay_if_they_fit(versions, @snapshots, capacity)
-  prove versions.size == occupied(@slots)
+  proof eviction.all_stay_if_they_fit(versions, old @snapshots, capacity)
   prove every lost in given_up { not kept.has(lost) and versions.size > capacity }
   prove given_up.is_empty() or versions.size > capacity
   side_area.free_unneeded(edit @slots, kept)
   origins = side_area.pack(edit @slots, capacity)
-  @snapshots = kept
   @capacity = capacity
 
   proof fewer_snapshots_grow(old @snapshots, @snapshots, @live.size)
@@ -382,11 +372,7 @@ pub fn Catalog.overwrite(edit self, checksums: Map<Size, u32>, source: Str? = no
   }
 
   claim if succeeds {
-    every snapshot in old @snapshots {
-      result.given_up.has(snapshot) != @snapshots.has(snapshot)
-        and (@snapshots.has(snapshot)
-          or eviction.space_to_spare(wanted, @snapshots, snapshot) > @capacity)
-    }
+    gives_up_for_cause(old self, self, result.given_up, wanted, @capacity)
   }
 
   // Those that go are chosen by priority, then by the space that they'd really free, then by age.
@@ -409,46 +395,19 @@ pub fn Catalog.overwrite(edit self, checksums: Map<Size, u32>, source: Str? = no
     }
   }
 
-  // A snapshot is never given up while its twin is kept, whatever their priorities and protection.
-  claim if succeeds {
-    every lost in result.given_up {
-      every snapshot in @snapshots { not (old self).have_same_pages(lost, snapshot) }
-    }
-  }
-
   // Every snapshot that's retained reads what it read before.
-  claim if succeeds {
-    every snapshot in @snapshots {
-      every page in 0..snapshot.page_count {
-        page_survives(old self, self, snapshot.id, page, checksums, result.moves)
-      }
-    }
-  }
+  claim if succeeds { pages_survive(old self, self, checksums, result.moves) }
 
   replaced = checksums.keys().map(page => @copy_of(page))
   versions = @versions_after(checksums)
   kept = @survivors_or_refusal(versions, source)
-  given_up = @snapshots.filter(snapshot => not kept.has(snapshot))
-  for snapshot in given_up { @given_up.add(snapshot.name) }
+  given_up = keep_only(edit @snapshots, kept, edit @given_up)
   moves = side_area.preserve(edit @slots, replaced, kept)
-  @snapshots = kept
   mark_written(edit @live, checksums, @next_id)
 
   proof fewer_snapshots_grow(old @snapshots, @snapshots, @live.size)
-  prove every snapshot in @snapshots {
-    every page in 0..@live.size {
-      replaced.count(held => is_copy_for(held, snapshot.id, page))
-        == Int(checksums.has(page) and (old @live)[page].first_reader <= snapshot.id)
-    }
-  } by {
-    copied_once(old self, checksums, replaced, snapshot.id, page)
-  }
-
+  proof each_is_copied_once(old self, checksums, replaced)
   prove finds_each_page_once(@snapshots, @live, @slots)
-  prove every held in replaced {
-    checksums.has(held.page) and held == (old self).copy_of(held.page)
-  }
-
   proof fewer_snapshots_keep_counts(old self, self)
   proof write_keeps_pages(old self, self, checksums, replaced, moves)
   WritePlan { moves, given_up }
@@ -470,6 +429,17 @@ fn Catalog.survivors_or_refusal(self, versions: [Readers], source: Str?) -> List
     needed = snapshots.space_needed(versions, protected_among(@snapshots))
     fail Refusal.side_area_full(needed, @capacity)
   }
+}
+
+// Gives up every snapshot but those that are `kept`, and remembers their names. Returns them.
+fn keep_only(edit all: List<Snapshot>, kept: [Snapshot], edit names: Set<Text>) -> List<Snapshot> {
+  claim all == kept and result == (old all).filter(snapshot => not kept.has(snapshot))
+  claim every lost in result { names.has(lost.name) }
+
+  given_up = all.filter(snapshot => not kept.has(snapshot))
+  for snapshot in given_up { names.add(snapshot.name) }
+  all = kept
+  given_up
 }
 
 fn mark_written(edit live: List<LivePage>, checksums: Map<Size, u32>, next_id: Id) {

@@ -187,6 +187,23 @@ proof fn fewer_snapshots_grow(all: [Snapshot], kept: [Snapshot], live_size: Int)
 }
 
 // A write offers one copy of each of its pages, to the snapshots that read the live one.
+proof fn each_is_copied_once(before: Catalog, written: Map<Size, u32>, replaced: [PageCopy]) {
+  require replaced.size == written.size
+  require every at, page in written.keys() {
+    page < before.live.size and replaced[at] == before.copy_of(page)
+  }
+
+  claim every held in replaced { written.has(held.page) and held == before.copy_of(held.page) }
+  claim every snapshot in before.snapshots {
+    every page in 0..before.live.size {
+      replaced.count(held => is_copy_for(held, snapshot.id, page))
+        == Int(written.has(page) and before.live[page].first_reader <= snapshot.id)
+    }
+  } by {
+    copied_once(before, written, replaced, snapshot.id, page)
+  }
+}
+
 proof fn copied_once(
   before: Catalog,
   written: Map<Size, u32>,

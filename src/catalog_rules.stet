@@ -82,6 +82,24 @@ spec fn keeps_protected(before: Catalog, after: Catalog) -> Bool {
   }
 }
 
+// Whether `given_up` has just the snapshots that `after` has lost, whose names it remembers. None
+// of them would have fitted, even at the cost of every lower priority. And none has a twin that's
+// kept, whatever their priorities and protection.
+spec fn gives_up_for_cause(
+  before: Catalog,
+  after: Catalog,
+  given_up: [Snapshot],
+  versions: [Readers],
+  capacity: Int,
+) -> Bool {
+  given_up == before.snapshots.filter(snapshot => not after.snapshots.has(snapshot))
+    and every lost in given_up {
+      after.given_up.has(lost.name)
+        and eviction.space_to_spare(versions, after.snapshots, lost) > capacity
+        and every kept in after.snapshots { not before.have_same_pages(lost, kept) }
+    }
+}
+
 spec fn keeps_twins(before: Catalog, after: Catalog) -> Bool {
   every one in after.snapshots {
     every other in after.snapshots {
@@ -105,8 +123,22 @@ spec fn copies_each_once(moves: [Move], written: Map<Size, u32>) -> Bool {
   moves.all_distinct(move => move.page) and every move in moves { written.has(move.page) }
 }
 
+// Whether each snapshot that's left after a write still reads its pages, and gets the same bytes.
+pub spec fn pages_survive(
+  before: Catalog,
+  after: Catalog,
+  written: Map<Size, u32>,
+  moves: [Move],
+) -> Bool {
+  every snapshot in after.snapshots {
+    every page in 0..snapshot.page_count {
+      page_survives(before, after, snapshot.id, page, written, moves)
+    }
+  }
+}
+
 // Whether a snapshot can still read a page after a write, and gets the same bytes.
-pub spec fn page_survives(
+spec fn page_survives(
   before: Catalog,
   after: Catalog,
   id: Id,

@@ -168,12 +168,8 @@ pub proof fn overwriting_is_safe(
     before.catalog.live, after.catalog.live, checksums, after.catalog.next_id,
   )
   require catalog.moves_fill_slots(before.catalog, after.catalog, moves)
-  require every snapshot in after.catalog.snapshots {
-    before.catalog.snapshots.has(snapshot) and every page in 0..snapshot.page_count {
-      catalog.page_survives(before.catalog, after.catalog, snapshot.id, page, checksums, moves)
-    }
-  }
-
+  require every snapshot in after.catalog.snapshots { before.catalog.snapshots.has(snapshot) }
+  require catalog.pages_survive(before.catalog, after.catalog, checksums, moves)
   claim is_safe_commit(before, after) and holds_new_space(after)
 
   prove every j in 0..before.catalog.snapshots.size {
