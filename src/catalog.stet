@@ -57,7 +57,7 @@ pub type Catalog {
   claim every method except [grow, shrink] { @capacity == old @capacity }
 
   // A protected snapshot stays until it's unprotected.
-  claim every method except [set_protection] { keeps_protected(old self, self) }
+  claim every method except [set_protection] { protected_stay_protected(old self, self) }
 
 pub Catalog is Bytes
 

@@ -74,7 +74,7 @@ spec fn keeps_every_snapshot(before: Catalog, after: Catalog) -> Bool {
   }
 }
 
-spec fn keeps_protected(before: Catalog, after: Catalog) -> Bool {
+spec fn protected_stay_protected(before: Catalog, after: Catalog) -> Bool {
   every was in before.snapshots {
     if was.is_protected {
       any now in after.snapshots { now.id == was.id and now.is_protected }

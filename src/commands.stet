@@ -60,7 +60,7 @@ pub fn edit_shots<E>(folder: Path, is_dry_run: Bool, change: fn(edit ShotList) f
     return preview(store, changes, none, differences.between(today, shots, []))
   }
 
-  save(edit store, changes, none)
+  make_edit(edit store, changes, none)
 }
 
 // Restores the shots with these names, or all of them if there are no names, as one write.
@@ -76,17 +76,17 @@ pub fn restore_shots(folder: Path, is_dry_run: Bool, source: Name, names: [Name]
   restored = differences.restore(edit shots, reviewed, names)
   changes = shots.changes()
   if is_dry_run { return preview(store, changes, source, restored) }
-  reports.difference_counts(restored) + save(edit store, changes, source)
+  reports.difference_counts(restored) + make_edit(edit store, changes, source)
 }
 
-// Says what `save` would change, and what that would cost.
+// Says what `make_edit` would change, and what that would cost.
 fn preview(store: Pager, changes: Changes, source: Str?, found: [Difference]) -> Text {
   given_up = store.would_give_up(changes, source)
   reports.difference_table(found)
     + given_up.map(snapshot => "would give up {snapshot.name} to make room\n").join("")
 }
 
-fn save(edit store: Pager, take changes: Changes, source: Str?) -> Text {
+fn make_edit(edit store: Pager, take changes: Changes, source: Str?) -> Text {
   given_up = store.write(changes, source)
 
   // The edit is committed by now, so this failure isn't the command's.
@@ -107,15 +107,15 @@ pub fn list_snapshots(folder: Path) -> Text {
   reports.snapshot_table(store.catalog())
 }
 
-pub fn change_snapshots<E>(folder: Path, change: fn(edit Catalog) fails E) -> Text {
+pub fn change_catalog<E>(folder: Path, change: fn(edit Catalog) fails E) -> Text {
   var store = pager.open_to_write(folder)
-  store.change_snapshots(change)
+  store.change_catalog(change)
   ""
 }
 
 pub fn drop_snapshot(folder: Path, name: Str) -> Text {
   var store = pager.open_to_write(folder)
-  freed = store.change_snapshots((edit catalog) => catalog.drop(name))
+  freed = store.change_catalog((edit catalog) => catalog.drop(name))
   "freed {freed.with_noun("page", "pages")}\n"
 }
 

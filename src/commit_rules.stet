@@ -6,7 +6,7 @@
 part of commit_record
 
 pub spec fn is_safe_commit(before: CommitRecord, after: CommitRecord) -> Bool {
-  keeps_protected(before.catalog, after.catalog)
+  loses_no_protected(before.catalog, after.catalog)
     and keeps_snapshot_pages(before, after)
     and holds_live_pages(before, after)
     and (holds_new_space(after) or not holds_new_space(before))
@@ -29,8 +29,8 @@ pub spec fn is_untouched(before: CommitRecord, after: CommitRecord, location: Lo
   after.pending_at(location.place) == before.pending_at(location.place)
 }
 
-// Even while it's being unprotected, a protected snapshot stays.
-spec fn keeps_protected(before: Catalog, after: Catalog) -> Bool {
+// A protected snapshot stays, though the commit may be the one that unprotects it.
+spec fn loses_no_protected(before: Catalog, after: Catalog) -> Bool {
   every was in before.snapshots {
     if was.is_protected {
       any now in after.snapshots { now.id == was.id }
@@ -159,7 +159,7 @@ pub proof fn overwriting_is_safe(
   checksums: Map<Size, u32>,
   moves: [Move],
 ) {
-  require not before.has_pending(), keeps_protected(before.catalog, after.catalog)
+  require not before.has_pending(), loses_no_protected(before.catalog, after.catalog)
   require after.live.old_count == before.catalog.live.size,
     after.side.old_count == before.catalog.slots.size
   require are_checksums(checksums, after.live.pages),
@@ -213,7 +213,7 @@ pub proof fn shrinking_is_safe(
   after: CommitRecord,
   origins: Map<Size, Size>,
 ) {
-  require not before.has_pending(), keeps_protected(before.catalog, after.catalog)
+  require not before.has_pending(), loses_no_protected(before.catalog, after.catalog)
   require after.catalog.live == before.catalog.live, after.live.pages.is_empty()
   require after.catalog.slots.size <= after.side.old_count
   require every snapshot in after.catalog.snapshots { before.catalog.snapshots.has(snapshot) }
@@ -226,7 +226,7 @@ pub proof fn shrinking_is_safe(
   }
 }
 
-pub proof fn changing_snapshots_is_safe(before: CommitRecord, after: CommitRecord) {
+pub proof fn changing_catalog_is_safe(before: CommitRecord, after: CommitRecord) {
   require identical(after.side, before.side), identical(after.live, before.live)
   require after.catalog.live == before.catalog.live
   require catalog.pages_stay_put(before.catalog, after.catalog),

@@ -4,21 +4,21 @@ import ./pager { StoreError }
 import ./shot_list { ListError, max_shot_size }
 import ./spreadsheet { BadSheet }
 
-pub const refused: u8 = 1
-pub const file_trouble: u8 = 3
-pub const no_room: u8 = 4
+pub const exit_refused: u8 = 1
+pub const exit_file_trouble: u8 = 3
+pub const exit_no_room: u8 = 4
 
 pub data Failure { exit_code: u8, message: Text }
 
-fn refuse(take message: Text) -> Failure { Failure { exit_code: refused, message } }
+fn refuse(take message: Text) -> Failure { Failure { exit_code: exit_refused, message } }
 
 fn damaged(part: Str) -> Failure {
-  Failure { exit_code: file_trouble, message: "{part} is damaged" }
+  Failure { exit_code: exit_file_trouble, message: "{part} is damaged" }
 }
 
 fn refuse_restore(reason: Str) -> Failure {
   Failure {
-    exit_code: no_room,
+    exit_code: exit_no_room,
     message: "the restore is refused: {reason}. Grow the side area with `shots grow`",
   }
 }
@@ -34,13 +34,13 @@ pub fn of_refusal(refusal: Refusal) -> Failure {
     :would_grow(capacity) =>
       refuse("the side area's limit is {capacity}. Raise it with `shots grow`")
     :limit_too_low(needed, capacity) => Failure {
-      exit_code: no_room,
+      exit_code: exit_no_room,
       message: "the shrink is refused: protected snapshots need "
         + "{needed.with_noun("page", "pages")}, and the side area would hold {capacity}. "
         + "Choose a higher limit, or unprotect a snapshot",
     }
     :side_area_full(needed, capacity) => Failure {
-      exit_code: no_room,
+      exit_code: exit_no_room,
       message: "the edit is refused: protected snapshots would need "
         + "{needed.with_noun("page", "pages")}, and the side area holds {capacity}. "
         + "Grow it, or unprotect a snapshot",
@@ -59,18 +59,18 @@ pub fn of_store(error: StoreError) -> Failure {
     :missing => refuse("there's no store here: name one with --store, or make one with init")
     :exists => refuse("the folder already has a store's files")
     :commit_failed(cause) => Failure {
-      exit_code: file_trouble,
+      exit_code: exit_file_trouble,
       message: "the change may not be saved: {cause}",
     }
     :unfinished_shrink(cause, given_up) => Failure {
-      exit_code: file_trouble,
+      exit_code: exit_file_trouble,
       message: "the new limit is saved, but the disk space may not be given back: {cause}. "
         + given_up.map(snapshot => "It gave up {snapshot.name} to make room. ").join("")
         + "Run the shrink again",
     }
     :damaged_catalog => damaged("the catalog")
     :unknown_live_pages => Failure {
-      exit_code: file_trouble,
+      exit_code: exit_file_trouble,
       message: "the live file is longer than the catalog says. "
         + "If one came from a backup, restore all three files from it",
     }

@@ -99,18 +99,18 @@ fn run(options: Options) -> Text {
     :diff(snapshot, names, diff) => commands.diff_shots(folder, snapshot, names, diff.to)
     :restore(restore, mode) =>
       commands.restore_shots(folder, mode.dry_run, restore.source, restore.shots)
-    :snapshot(name, snapshot) => commands.change_snapshots(folder, (edit catalog) => {
+    :snapshot(name, snapshot) => commands.change_catalog(folder, (edit catalog) => {
       catalog.take_snapshot(name, Clock.now(), snapshot.priority, snapshot.protect)
     })
     :snapshots => commands.list_snapshots(folder)
     :protect(name) =>
-      commands.change_snapshots(folder, (edit catalog) => catalog.set_protection(name, true))
+      commands.change_catalog(folder, (edit catalog) => catalog.set_protection(name, true))
     :unprotect(name) =>
-      commands.change_snapshots(folder, (edit catalog) => catalog.set_protection(name, false))
+      commands.change_catalog(folder, (edit catalog) => catalog.set_protection(name, false))
     :priority(name, priority) =>
-      commands.change_snapshots(folder, (edit catalog) => catalog.set_priority(name, priority))
+      commands.change_catalog(folder, (edit catalog) => catalog.set_priority(name, priority))
     :drop(name) => commands.drop_snapshot(folder, name)
-    :grow(pages) => commands.change_snapshots(folder, (edit catalog) => catalog.grow(pages))
+    :grow(pages) => commands.change_catalog(folder, (edit catalog) => catalog.grow(pages))
     :shrink(pages) => commands.shrink_side_area(folder, pages)
   }
 }
@@ -127,13 +127,13 @@ fn main() -> u8 {
       StoreError(error) => failures.of_store(error)
       ListError(error) => failures.of_list(error)
       BadSheet(error) => failures.of_sheet(error)
-      io.Error(error) => Failure { exit_code: failures.file_trouble, message: "{error}" }
+      io.Error(error) => Failure { exit_code: failures.exit_file_trouble, message: "{error}" }
     })
   }
 
   io.with_stdout(print => print(output)) catch e {
     message = "the command is done, but its output was lost: {e}"
-    return report(Failure { exit_code: failures.file_trouble, message })
+    return report(Failure { exit_code: failures.exit_file_trouble, message })
   }
 
   0

@@ -42,14 +42,14 @@ fn Changes.is_empty(self) -> Bool { @overwritten.is_empty() and @appended.is_emp
 // `capacity` is how many pages the side area may hold.
 pub fn create(path: Path, capacity: Size) {
   // It never replaces a store's catalog, or writes a page.
-  claim before save(_, _) { last io.Folder.exists(path: "catalog") returned false }
+  claim before replace_catalog_file(_, _) { last io.Folder.exists(path: "catalog") returned false }
   claim never uses files except [
     files.read,
     io.Folder.open_or_create,
     io.Folder.lock,
     io.Folder.open_to_write,
     io.File.sync,
-    save,
+    replace_catalog_file,
   ]
 
   folder = io.Folder.open_or_create(path)
@@ -66,7 +66,7 @@ pub fn create(path: Path, capacity: Size) {
     file.sync()
   }
 
-  save(folder, CatalogFile.settled(Catalog.new(capacity)))
+  replace_catalog_file(folder, CatalogFile.settled(Catalog.new(capacity)))
 }
 
 // A store that has lost its catalog still counts, but the empty files of an unfinished one don't.
@@ -82,7 +82,7 @@ pub fn open_to_read(path: Path) -> Pager {
   turn = turns.wait_to_read(folder)
   live = folder.open("live")
   side = folder.open("side")
-  Pager { folder, turn, live, side, saved: load(folder) }
+  Pager { folder, turn, live, side, saved: read_catalog_file(folder) }
 }
 
 pub fn open_to_write(path: Path) -> Pager {
@@ -107,16 +107,16 @@ pub fn open_to_write(path: Path) -> Pager {
 
   live = folder.open_to_write("live", create: false)
   side = folder.open_to_write("side", create: false)
-  pager = Pager { folder, turn, live, side, saved: load(folder) }
+  pager = Pager { folder, turn, live, side, saved: read_catalog_file(folder) }
   pager.check_no_newer_pages()
   pager
 }
 
-fn load(folder: io.Folder) -> CatalogFile {
+fn read_catalog_file(folder: io.Folder) -> CatalogFile {
   catalog_file.decode(folder.read("catalog")) else fail StoreError.damaged_catalog
 }
 
-fn save(folder: io.Folder, file: CatalogFile) {
+fn replace_catalog_file(folder: io.Folder, file: CatalogFile) {
   claim before io.Folder.save(_, name, contents, _, durable) {
     name == "catalog" and durable and contents == file.encode()
   }
@@ -129,14 +129,14 @@ fn save(folder: io.Folder, file: CatalogFile) {
 fn Pager.commit(edit self, take next: CatalogFile) {
   proved require commit_record.is_safe_commit(@saved.record, next.record)
   claim identical(@saved, if succeeds { old next } else { old @saved })
-  claim before save(folder, file) {
+  claim before replace_catalog_file(folder, file) {
     folder.name == old @folder.name and identical(file, old next)
   }
 
-  claim if succeeds { save returned _ }
-  claim never uses files except [save]
+  claim if succeeds { replace_catalog_file returned _ }
+  claim never uses files except [replace_catalog_file]
 
-  save(@folder, next) catch e { fail StoreError.commit_failed(e) }
+  replace_catalog_file(@folder, next) catch e { fail StoreError.commit_failed(e) }
   @saved = next
 }
 
@@ -168,14 +168,14 @@ fn read_stored_page(file: io.File, number: Size) -> Page? {
   Page.of(try file.read_exact(number * page_size, page_size))
 }
 
-// Commits a change to the snapshots.
-pub fn Pager.change_snapshots<T: Owned, E>(edit self, change: fn(edit Catalog) -> T fails E) -> T {
+// Commits a change that moves no page, such as taking a snapshot or raising the limit.
+pub fn Pager.change_catalog<T: Owned, E>(edit self, change: fn(edit Catalog) -> T fails E) -> T {
   claim @catalog().live == old @catalog().live
   claim if succeeds { Pager.commit returned _ }
 
   var next = copy @saved
   answer = change(edit next.record.catalog)
-  proof commit_record.changing_snapshots_is_safe(@saved.record, next.record)
+  proof commit_record.changing_catalog_is_safe(@saved.record, next.record)
   @commit(next)
   answer
 }
@@ -374,21 +374,21 @@ pub fn Pager.checkpoint(edit self) {
       or (file.name == old @live.name and identical(pending, old @saved.record.live))
   }
 
-  claim before save(folder, settled) {
+  claim before replace_catalog_file(folder, settled) {
     folder.name == old @folder.name
       and identical(settled.record.catalog, old @catalog())
       and has_written(old @side.name, old @saved.record.side)
       and has_written(old @live.name, old @saved.record.live)
   }
 
-  claim never uses files except [io.File.size, Pager.cut_side, write_pages, save]
+  claim never uses files except [io.File.size, Pager.cut_side, write_pages, replace_catalog_file]
 
   if @side.size() > @catalog().slots.size * page_size { @cut_side() }
   if not @saved.record.has_pending() { return }
   write_pages(@side, @saved.record.side)
   write_pages(@live, @saved.record.live)
   settled = CatalogFile.settled(@catalog())
-  save(@folder, settled)
+  replace_catalog_file(@folder, settled)
   @saved = settled
 }
 

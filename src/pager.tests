@@ -14,7 +14,7 @@ fn start() -> Pager {
   var pager = open_to_write("store")
   _ = pager.write(Changes { appended: [filled(1), filled(2)] })
   pager.checkpoint()
-  pager.change_snapshots((edit catalog) => catalog.take_snapshot("a", Moment.epoch(), 0, false))
+  pager.change_catalog((edit catalog) => catalog.take_snapshot("a", Moment.epoch(), 0, false))
   pager
 }
 

@@ -1,11 +1,11 @@
 // Finds the first page with room for a shot, without going through the pages before it.
 
 // The room of a page that doesn't exist.
-pub const no_room = -1
+pub const room_of_missing_page = -1
 
 // The first level has each page's room. Each later one has the larger of each pair in the level
 // before, and the last has just the largest of all.
-pub type Rooms { levels: List<List<Int>> = [[no_room]] }
+pub type Rooms { levels: List<List<Int>> = [[room_of_missing_page]] }
   claim halves(@levels)
   claim every depth in 1..@levels.size {
     every at, most in @levels[depth] { most == larger_of_pair(@levels[depth - 1], at) }
@@ -20,7 +20,7 @@ fn larger_of_pair(level: [Int], pair: Int) -> Int { max(level[2 * pair], level[2
 
 pub fn Rooms.new() -> Rooms { Rooms {} }
 
-pub spec fn Rooms.of(self, page: Int) -> Int { @levels[0].get(page) else no_room }
+pub spec fn Rooms.of(self, page: Int) -> Int { @levels[0].get(page) else room_of_missing_page }
 
 pub fn Rooms.set(edit self, page: Size, room: Int) {
   claim every other: Int {
@@ -46,7 +46,7 @@ pub fn Rooms.set(edit self, page: Size, room: Int) {
 fn Rooms.double(edit self) {
   claim every page: Int { @of(page) == (old self).of(page) }
 
-  for edit level in @levels { level.grow_by(level.size, no_room) }
+  for edit level in @levels { level.grow_by(level.size, room_of_missing_page) }
   @levels.push([larger_of_pair(@levels[@levels.size - 1], 0)])
 }
 

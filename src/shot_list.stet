@@ -7,7 +7,7 @@ part shot_list_rules
 import bytes
 import ./commit_record { Page, page_size }
 import ./pager { Changes }
-import ./rooms { Rooms, no_room }
+import ./rooms { Rooms, room_of_missing_page }
 import ./shot { Edit, Shot }
 import ./shot_page { ShotPage, header_size, lays_out }
 
@@ -33,7 +33,8 @@ pub type ShotList {
 }
   // `rooms` is never out of date.
   claim every number: Int {
-    @rooms.of(number) == if @pages.get(number) is some(page) { room_on(page) } else { no_room }
+    @rooms.of(number)
+      == if @pages.get(number) is some(page) { room_on(page) } else { room_of_missing_page }
   }
 
   // Each shot is on just one page, and `page_of` knows which.

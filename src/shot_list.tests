@@ -10,7 +10,7 @@ fn load(file: [Page]) -> ShotList {
   list
 }
 
-fn save(list: ShotList, edit file: List<Page>) {
+fn write_changes(list: ShotList, edit file: List<Page>) {
   changes = list.changes()
   for number, contents in changes.overwritten { file[number] = contents }
   file.extend(changes.appended)
@@ -96,7 +96,7 @@ test "the pages agree with a plain map" (steps: List<Step>) {
       }
       :remove(key) => if model.swap_remove(key.name) is not none { list.remove(key.name) }
       :reload => {
-        save(list, edit file)
+        write_changes(list, edit file)
         list = load(file)
       }
     }
@@ -135,7 +135,7 @@ test "a shot goes on the first page with room, however the changes are grouped i
         if page.swap_remove(key.name) is not none { list.remove(key.name) }
       }
       :reload => {
-        save(list, edit file)
+        write_changes(list, edit file)
         list = load(file)
       }
     }

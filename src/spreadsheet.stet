@@ -37,22 +37,22 @@ fn read_rows(text: Str) -> List<Edit> {
 // A second header comes from another sheet, so it may not even parse as a row of this one.
 fn next_row(edit reader: csv.Reader, lines: [Str]) -> Bool {
   has_row = reader.next() catch error {
-    refuse_header(lines, error.line)
+    check_not_second_header(lines, error.line)
     fail error
   }
 
-  if has_row { refuse_header(lines, reader.line) }
+  if has_row { check_not_second_header(lines, reader.line) }
   has_row
 }
 
-fn refuse_header(lines: [Str], line: Int) {
-  if lines.get(line - 1) is some(text) and is_header(text) {
+fn check_not_second_header(lines: [Str], line: Int) {
+  if lines.get(line - 1) is some(text) and is_second_header(text) {
     fail BadSheet { line, problem: "this is a second header. Import each sheet by itself" }
   }
 }
 
 // Reads the line as if a sheet began there, with its own separator and byte-order mark.
-fn is_header(line: Str) -> Bool {
+fn is_second_header(line: Str) -> Bool {
   // No column's name has a digit. This spares most rows a second parse.
   if not line.contains("shot") or line.bytes.any(byte => byte.is_digit()) { return false }
 
