@@ -241,6 +241,17 @@ fn model_survivors(all: [WholeSnapshot], live: [u32], capacity: Size) -> List<Wh
   kept
 }
 
+fn snap_both(
+  edit rig: Rig,
+  edit model: List<WholeSnapshot>,
+  name: Str,
+  priority: Int,
+  is_protected: Bool,
+) {
+  rig.snap(name, priority, is_protected)
+  model.push(WholeSnapshot { name, pages: rig.live, priority, is_protected })
+}
+
 fn check_write(edit rig: Rig, edit model: List<WholeSnapshot>, pages: [Size], contents: u32) {
   var after = copy rig.live
   for page in pages { after[page] = contents }
@@ -321,10 +332,8 @@ test "the catalog agrees with keeping every snapshot whole" (capacity: Few, step
   for number, step in steps {
     contents = u32(number + 100)
     match step {
-      :snap(priority, is_protected) => {
-        rig.snap("s{number}", priority, is_protected)
-        model.push(WholeSnapshot { name: "s{number}", pages: rig.live, priority, is_protected })
-      }
+      :snap(priority, is_protected) =>
+        snap_both(edit rig, edit model, "s{number}", priority, is_protected)
       :write(a, b) =>
         check_write(edit rig, edit model, [a % rig.live.size, b % rig.live.size], contents)
       :restore(at, a, b) => if at < model.size {
@@ -369,21 +378,31 @@ test "the catalog agrees with keeping every snapshot whole" (capacity: Few, step
   }
 }
 
-// Drawn steps seldom fill the side area with rivals, so this tries every small history that does.
+// The pages that are written after each review, in a store of three pages.
+type History = List<List<Size>>
+
+const every_page: List<Size> = [0, 1, 2]
+
+// Returns every history of three reviews. Drawn steps seldom fill the side area with rivals, so the
+// tests below try all of these.
+fn small_histories() -> List<History> {
+  choices: List<List<Size>> = [[], [0], [1], [0, 1], [2], [0, 2], [1, 2], every_page]
+  var histories = List<History>()
+  for first in choices {
+    for second in choices {
+      for third in choices { histories.push([first, second, third]) }
+    }
+  }
+
+  histories
+}
+
 test "among equal priorities, the victims are those that whole snapshots would give" {
   capacity = each(Size(2), Size(3), Size(4))
-  for history in 0..512 {
+  for history in small_histories() {
     var rig = Rig(capacity, 3), model = List<WholeSnapshot>()
-    for review, mask in [history % 8, history / 8 % 8, history / 64, 7] {
-      rig.snap("s{review}")
-      model.push(WholeSnapshot {
-        name: "s{review}",
-        pages: rig.live,
-        priority: 0,
-        is_protected: false,
-      })
-
-      pages = [Size(0), 1, 2].filter(page => ((mask >> page) & 1) == 1)
+    for review, pages in history + [every_page] {
+      snap_both(edit rig, edit model, "s{review}", 0, false)
       check_write(edit rig, edit model, pages, u32(review + 100))
     }
   }
@@ -394,13 +413,10 @@ test "after any small history, a restore costs what whole snapshots say that it 
   priorities = each([0, 0, 0], [1, 0, 1], [0, 2, 1])
   protected = each(0..=3)
   source = each(0..3)
-  for history in 0..512 {
+  for history in small_histories() {
     var rig = Rig(capacity, 3), model = List<WholeSnapshot>()
-    for review, mask in [history % 8, history / 8 % 8, history / 64] {
-      (priority, is_protected) = (priorities[review], review == protected)
-      rig.snap("s{review}", priority, is_protected)
-      model.push(WholeSnapshot { name: "s{review}", pages: rig.live, priority, is_protected })
-      pages = [Size(0), 1, 2].filter(page => ((mask >> page) & 1) == 1)
+    for review, pages in history {
+      snap_both(edit rig, edit model, "s{review}", priorities[review], review == protected)
       if review < 2 {
         check_write(edit rig, edit model, pages, u32(review + 100))
       } else {
@@ -414,13 +430,11 @@ test "after any small history, a shrink costs what whole snapshots say that it s
   capacity = Size(each(0..=6))
   priorities = each([0, 0, 0], [1, 0, 1], [0, 2, 1])
   protected = each(0..=3)
-  for history in 0..512 {
+  for history in small_histories() {
     var rig = Rig(9, 3), model = List<WholeSnapshot>()
-    for review, mask in [history % 8, history / 8 % 8, history / 64] {
-      (priority, is_protected) = (priorities[review], review == protected)
-      rig.snap("s{review}", priority, is_protected)
-      model.push(WholeSnapshot { name: "s{review}", pages: rig.live, priority, is_protected })
-      _ = rig.write([Size(0), 1, 2].filter(page => ((mask >> page) & 1) == 1), u32(review + 100))
+    for review, pages in history {
+      snap_both(edit rig, edit model, "s{review}", priorities[review], review == protected)
+      _ = rig.write(pages, u32(review + 100))
     }
 
     check_shrink(edit rig, edit model, capacity)
@@ -428,14 +442,13 @@ test "after any small history, a shrink costs what whole snapshots say that it s
   }
 }
 
-// Takes four reviews, and after each writes the pages that three bits of `history` name. The review
-// numbered `repeated` is taken twice. Returns the names that each write gave up.
-fn losses(capacity: Size, history: Int, priorities: [Int], repeated: Int?) -> List<List<Text>> {
+// Follows a history, and then takes a fourth review and writes every page. The review numbered
+// `repeated` is taken twice. Returns the names that each write gave up.
+fn losses(capacity: Size, history: History, priorities: [Int], repeated: Int?) -> List<List<Text>> {
   var rig = Rig(capacity, 3), lost = List<List<Text>>()
-  for review, mask in [history % 8, history / 8 % 8, history / 64, 7] {
+  for review, pages in history + [every_page] {
     rig.snap("s{review}", priorities[review])
     if repeated == review { rig.snap("again", priorities[review]) }
-    pages = [Size(0), 1, 2].filter(page => ((mask >> page) & 1) == 1)
     lost.push(rig.write(pages, u32(review + 100)))
   }
 
@@ -445,7 +458,7 @@ fn losses(capacity: Size, history: Int, priorities: [Int], repeated: Int?) -> Li
 test "a review that's taken twice changes no other's fate, and shares its own with its twin" {
   capacity = each(Size(2), Size(3), Size(4))
   priorities = each([0, 0, 0, 0], [1, 0, 1, 0], [0, 1, 1, 2])
-  for history in 0..512 {
+  for history in small_histories() {
     once = losses(capacity, history, priorities, none)
     for review in 0..4 {
       expected = once.map(names => names.flat_map(name => {
@@ -459,22 +472,27 @@ test "a review that's taken twice changes no other's fate, and shares its own wi
 
 // Like `losses`, but the last write restores from s2, which may have been taken twice. Returns the
 // names that it gave up, or none if it was refused.
-fn restore_losses(capacity: Size, history: Int, priorities: [Int], has_twin: Bool) -> List<Text>? {
+fn restore_losses(
+  capacity: Size,
+  history: History,
+  priorities: [Int],
+  has_twin: Bool,
+) -> List<Text>? {
   var rig = Rig(capacity, 3)
-  for review, mask in [history % 8, history / 8 % 8, history / 64] {
+  for review, pages in history {
     rig.snap("s{review}", priorities[review])
     if has_twin and review == 2 { rig.snap("again", priorities[review]) }
-    _ = rig.write([Size(0), 1, 2].filter(page => ((mask >> page) & 1) == 1), u32(review + 100))
+    _ = rig.write(pages, u32(review + 100))
   }
 
   rig.snap("s3", priorities[3])
-  rig.write([0, 1, 2], 103, "s2") catch Refusal(_) { return none }
+  rig.write(every_page, 103, "s2") catch Refusal(_) { return none }
 }
 
 test "a twin of its source changes nothing that a restore costs" {
   capacity = each(Size(2), Size(3), Size(4), Size(5))
   priorities = each([0, 0, 0, 0], [1, 0, 1, 0], [0, 1, 1, 2])
-  for history in 0..512 {
+  for history in small_histories() {
     expect restore_losses(capacity, history, priorities, true)
       == restore_losses(capacity, history, priorities, false)
   }

@@ -1,12 +1,7 @@
+import ./fixtures { Length }
 import ./shot { Edit, Fields }
 
 type Key = a | b | c | d
-
-// Two short shots share a page, and a long one has to move to its own.
-table Length | bytes: Size {
-  short      | 1200
-  long       | 3000
-}
 
 // A length of none removes the shot.
 data Step { key: Key, length: Length? }

@@ -9,3 +9,9 @@ pub fn snapshot(id: Id, priority: Int = 0, is_protected: Bool = false) -> Snapsh
 pub fn versions(count: Size, first: Id, last: Id) -> List<Readers> {
   List.filled(count, Readers { first, end: last + 1 })
 }
+
+// Two short shots share a page, and a long one has to move to its own.
+pub table Length | bytes: Size {
+  short          | 1200
+  long           | 3000
+}

@@ -1,11 +1,12 @@
 // One file is put back alone, from an earlier day.
 import server/scenarios { CommandResult, run_command, write_file }
+import /src/fixtures { Length }
 import /src/main { failure, ok, with_tool }
 import ./samples { catalog_changes, init_full_store, init_three_pages, page_changes }
 import ./store {
   file_names, kill_after_commit, live_blocks, rehearse, store_file, store_files, write_store_file,
 }
-import ./studio { Action, Actions, Key, Length, Studio }
+import ./studio { Action, Actions, Key, Studio }
 
 test "a catalog from another day neither hides newer shots nor lets an edit erase them"
     with scenarios {

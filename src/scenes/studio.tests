@@ -1,17 +1,12 @@
 // A plain model of a studio's shots and reviews, which follows any history of commands.
 import server/scenarios { power_loss, run_command }
+import /src/fixtures { Length }
 import /src/main { ok, rows_of, with_tool }
 import ./store { store_file, store_files }
 
 pub type Key = a | b | c
 pub type Review = r1 | r2 | r3
 pub type SidePages = Size where it <= 3
-
-// Two short shots share a page, and a long one has to move to its own.
-pub table Length | bytes: Size {
-  short          | 1200
-  long           | 3000
-}
 
 pub type Action =
   | set(Key, Length)
