@@ -1,13 +1,7 @@
 #!/bin/sh
 # Runs a long series through the built program: 200,000 shots, 150 reviews, and real kills.
 set -eu
-
-write_sheet() {
-  awk -v status="$1" 'BEGIN {
-    print "shot;status;artist;frames;note"
-    for (i = 0; i < 200000; i++) printf "SH%06d;%s;Chloé;%d;reprendre la lumière\n", i, status, i % 200
-  }' > "$1.csv"
-}
+. "$(dirname "$0")/sheet.sh"
 
 count() { "$PROGRAM" "$1" | grep -c "$2" || true; }
 

@@ -1,14 +1,7 @@
 #!/bin/sh
 # Grows the side area for a big job on 200,000 shots and puts it back, with real kills.
 set -eu
-
-import_all() {
-  awk -v status="$1" 'BEGIN {
-    print "shot;status;artist;frames;note"
-    for (i = 0; i < 200000; i++) printf "SH%06d;%s;Chloé;%d;reprendre la lumière\n", i, status, i % 200
-  }' > shots.csv
-  "$PROGRAM" import shots.csv
-}
+. "$(dirname "$0")/sheet.sh"
 
 "$PROGRAM" init
 import_all layout
