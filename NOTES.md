@@ -66,8 +66,8 @@ None.
 - A live file that's longer than the catalog says, or doesn't match where a page is waiting, stops
   every change and the listing of today's shots. Reviews can still be read.
 - A damaged copy stops only the listings, diffs and restores of the reviews that read it, whichever
-  shots they name, and a shrink that has to move it. The choice of victims doesn't look for damage,
-  so a sound review can be given up to keep one that can't be read.
+  shots they name, and a shrink that has to move it, which then changes nothing. The choice of
+  victims doesn't look for damage, so a sound review can be given up to keep one that can't be read.
 - A damaged store is mended by restoring a backup. There's no repair and no export.
 - If an edit is committed but can't be put in place, the command warns and exits with 0, and reads
   show the edit. If a shrink can't, it exits with 3 because of rule 7, and its message names the

@@ -1,26 +1,83 @@
 # shots
 
-Keeps an animation studio's shot list, and snapshots of how it stood at each review.
+`shots` is a command that keeps an animation studio's shot list, and lets its production
+coordinators see that list as it stood at each review. They can compare a review with today's list,
+and put shots back as they were.
 
-The list lives in one file of 4 KiB pages that's edited in place. Before a page is first
-overwritten, it's copied to a side area of limited size, where one copy serves every snapshot that
-saw that page. When the side area fills, unprotected snapshots are given up. A protected one never
-is: the edit is refused instead.
+A review is kept as a **snapshot**, so the two words mean the same thing here, and the commands use
+the second. Taking one copies nothing. The list lives in one file of 4 KiB pages that's edited in
+place, and before a page is first overwritten, it's copied to a **side area** of limited size. One
+copy serves every snapshot that saw that page. When the side area fills, unprotected snapshots are
+given up. A protected one never is: the edit is refused instead.
 
-## Using it
-Build it with `stet release -o out/shots`, and put that folder on your PATH.
+## A first session
+Build the program with `stet release -o out/shots`, and put the folder `out` on your PATH. Then run
+these commands in an empty folder. The lines that don't begin with `$` are what they print.
 
-    shots init --side-pages 1
-    shots set SQ01_SH010 --status layout --artist Chloé --frames 48
-    shots snapshot revue-1 --protect
-    shots set SQ01_SH010 --status anim
-    shots list --at revue-1            # still shows layout
-    shots snapshot revue-2
-    shots snapshots                    # what each one costs
-    shots set SQ01_SH010 --status ok   # gave up revue-2 to make room
-    shots diff revue-1                 # the status went from layout to ok
-    shots restore revue-1 SQ01_SH010   # and now it's layout again
+Make a store, import a sheet, and keep Monday's review as a protected snapshot:
 
+```console
+$ echo 'shot,status,artist,frames' > shots.csv
+$ echo 'SH010,layout,Chloé,48' >> shots.csv
+$ echo 'SH020,anim,Inès,96' >> shots.csv
+$ shots init
+$ shots import shots.csv
+$ shots snapshot lundi --protect
+```
+
+Work goes on, and someone removes SH020 by mistake. The review still shows the list as it stood:
+
+```console
+$ shots set SH010 --status anim --frames 60
+$ shots remove SH020
+$ shots list --at lundi
+shot   status  artist  frames  note
+SH010  layout  Chloé       48
+SH020  anim    Inès        96
+$ shots diff lundi
+shot   change   field   before  after
+SH010  changed  status  layout  anim
+SH010  changed  frames  48      60
+SH020  removed
+0 added, 1 removed, 1 changed
+```
+
+To undo the mistake, try the restore with `--dry-run`, and then make it. The work on SH010 stays:
+
+```console
+$ shots restore lundi SH020 --dry-run
+shot   change  field  before  after
+SH020  added
+1 added, 0 removed, 0 changed
+$ shots restore lundi SH020
+1 added, 0 removed, 0 changed
+$ shots list
+shot   status  artist  frames  note
+SH010  anim    Chloé       60
+SH020  anim    Inès        96
+```
+
+Monday's review now costs one page, and a new one costs nothing yet. Your times will differ. If the
+side area is cut down to that one page, the next edit has to give up the unprotected review:
+
+```console
+$ shots snapshot mardi
+$ shots snapshots
+snapshot  taken (UTC)       protected  priority  copies  shared  frees
+lundi     2027-01-08 14:05  yes               0       1       0      1
+mardi     2027-01-08 14:05  no                0       0       0      0
+side area: 1 of 256 pages used, 1 by protected snapshots
+$ shots shrink 1
+$ shots set SH010 --status ok --dry-run
+shot   change   field   before  after
+SH010  changed  status  anim    ok
+0 added, 0 removed, 1 changed
+would give up mardi to make room
+$ shots set SH010 --status ok
+gave up mardi to make room
+```
+
+## The commands
 | Command | What it does |
 |-|-|
 | `init [--side-pages N]` | Makes a store. The side area holds 256 pages unless you say otherwise |
@@ -31,20 +88,14 @@ Build it with `stet release -o out/shots`, and put that folder on your PATH.
 | `diff SNAPSHOT [SHOT...] [--to SNAPSHOT]` | Shows what changed from a snapshot to today's list, or to another snapshot |
 | `restore SNAPSHOT SHOT...`, `restore SNAPSHOT --all` | Puts shots back as they stood, as one edit. One that was added since is removed |
 | `snapshot NAME [--priority N] [--protect]` | Takes a snapshot. The usual priority is 0 |
-| `snapshots` | Shows each snapshot's `copies`, how many are `shared`, and how many a drop `frees` |
+| `snapshots` | Shows when each snapshot was taken, in UTC, and its cost: its `copies`, how many are `shared`, and how many a drop `frees` |
 | `protect NAME`, `unprotect NAME`, `priority NAME N` | Change how a snapshot is treated |
 | `drop NAME` | Deletes an unprotected snapshot |
 | `grow N` | Raises the side area's limit to N pages |
 | `shrink N` | Lowers that limit to N pages, which may be 0, and gives the disk space back |
 
 `set`, `remove`, `import` and `restore` take `--dry-run`, which changes nothing. It shows the edit as
-`diff` would, and then the snapshots that it would give up, or else gives the edit's refusal:
-
-    shot   change   field   before  after
-    SH010  changed  status  anim    layout
-    SH030  removed
-    0 added, 1 removed, 1 changed
-    would give up mar to make room
+`diff` would, and then the snapshots that it would give up, or else gives the edit's refusal.
 
 The store is the folder `shots.store`, or the one that `--store DIR` names. The exit code is 1 for a
 request that's refused, 2 for a wrong command line, 3 for a file that's damaged or can't be read or
@@ -100,14 +151,20 @@ changes were made one at a time, in the same order. An import follows its rows. 
 first, and then goes in order of name.
 
 A shrink moves the copies that lie past the new limit into free slots. It commits them in the same
-way, and only then cuts `side`. So it briefly needs disk room for those copies, and twice that in
-memory. Halving a side area of 2.9 GB, with every copy that was left to be moved, took 6 s and
-2.9 GB. If a shrink is killed, or says that the space may not be given back, run it again.
+way, and only then cuts `side`. So it briefly needs disk room for those copies. If a shrink is
+killed, or says that the space may not be given back, run it again.
 
-Listing or editing shots reads the whole list into memory, and an edit writes only the pages that
-change. With a million shots, an edit took 0.2 s, and an import of them all 1.5 s and 660 MB.
-A diff, a restore or a dry run holds two lists. That took 2 s and 700 MB with few differences, and
-up to 10 s and 2.1 GB when every field of every shot differed.
+## Speed and limits
+- Listing or editing shots reads the whole list into memory, and an edit writes only the pages that
+  change. With a million shots, an edit took 0.2 s, and an import of them all 1.5 s and 660 MB.
+- A diff, a restore or a dry run holds two lists. With a million shots, that took 2 s and 700 MB
+  with few differences, and 10 s and 2.1 GB when every field of every shot differed.
+- One long value in a diff's `before` column pads every changed row, so it can cost far more than
+  that. With 100,000 changes, a note of 4,000 bytes took the output from 4 MB to 404 MB.
+- A shrink needs memory for twice the copies that it moves. Halving a side area of 2.9 GB, with
+  every copy that was left to be moved, took 6 s and 2.9 GB.
+- A shrink that gives up most reviews takes time that grows about as the square of their number.
+  With 20,000 shots, it took 0.7 s for 750 reviews and 4.5 s for 1,500.
 
 ## If one file is put back alone
 A `live` file that doesn't match the catalog is reported as damage. A listing of today's shots, an
@@ -132,11 +189,27 @@ The store then shows the list and the snapshots of that catalog's day. The next 
 erase the rest, including the copies of later snapshots.
 
 ## What's proved, and what isn't
-The proofs cover four parts of the program, each by itself. That a command joins them up rightly,
-and what it prints, are only tested.
+A rule that's proved holds for every input, and one that's tested has been tried on many. These are
+the short answers for the promises in SPEC.md:
 
-**Proved of the catalog,** which decides where every page goes (src/catalog.stet,
-src/eviction_rules.stet):
+- **A retained snapshot always reads as it did when taken.** It's proved that no commit loses one of
+  its pages or changes that page's checksum, and each page is checked against its checksum as it's
+  read. That this holds **even after a kill** is only tested.
+- **A protected snapshot is never sacrificed, so the write is refused instead.** This is proved. So
+  is that an edit is refused for lack of room only if the protected snapshots wouldn't fit, apart
+  from a restore, which also has to keep its source.
+- **Dropping a snapshot frees precisely the copies that no other needs.** This is proved, and so is
+  that their number is the one that the catalog counts as `frees`.
+- **The side area is limited, and snapshots go by priority and by the space that they'd really
+  free.** It's proved that the catalog keeps to the limit, and chooses by that rule. The size of the
+  side file on disk is only tested.
+
+The proofs cover four parts of the program, each by itself. That a command joins them up rightly,
+and what it prints, are only tested. The rest of this section gives the details.
+
+### Proved of the catalog
+The catalog decides where every page goes, and which snapshots are given up (src/catalog.stet,
+src/eviction.stet).
 - A new snapshot has the live pages as they stand. While it's kept, it finds each of them in exactly
   one place, and finds no other page.
 - Before an edit overwrites a page that a snapshot needs, or a shrink cuts it off, the catalog
@@ -165,8 +238,9 @@ These take an edit's pages as given.
 The rules on twins are proved for one edit or shrink at a time. Over a whole history, it's only
 tested that twins are just the snapshots with no edit between them, and that one costs no other.
 
-**Proved of saving a change** (src/pager.stet, src/commit_rules.stet). A commit is one replacement
-of the `catalog` file, and the pages that it holds wait there to be written to `live` and `side`:
+### Proved of saving a change
+A commit is one replacement of the `catalog` file, and the pages that it holds wait there to be
+written to `live` and `side` (src/pager.stet, src/commit_rules.stet).
 - A commit keeps each protected snapshot. Each page of a snapshot that stays is either left alone,
   or waits in the commit with the checksum that it had.
 - An edit is one commit, which holds its pages and no other live ones. A shrink is one commit too.
@@ -189,7 +263,8 @@ That a commit gives up just the unprotected snapshots that the catalog chose, an
 names them all, are only tested. So is what a kill or a power cut leaves, since the proofs stop at
 the program's calls to the disk. A copy is known by its 32-bit checksum, and not byte for byte.
 
-**Proved of the shot list** (src/shot_list.stet):
+### Proved of the shot list
+The shot list decides which page each shot is on (src/shot_list.stet, src/shot_page.stet).
 - Setting or removing a shot changes no other, and no name is there twice. A full listing has every
   shot once, in order of name.
 - Every page whose shots have changed is handed over to be written, and decodes as those shots. An
@@ -201,7 +276,8 @@ It's only tested that those counts are right, that a shot stays where it still f
 import or a restore leaves the same pages as single edits. So is how an edit's fields are merged into
 its shot.
 
-**Proved of diffs and restores** (src/differences.stet), once both lists are loaded:
+### Proved of diffs and restores
+These hold once both lists are loaded (src/differences.stet).
 - A diff finds each shot that it covers and that differs, once and in order of name, and no other.
   It's refused exactly when a named shot is on neither side.
 - After a restore that goes through, each shot that it covers is as in the source, and no other has
@@ -210,24 +286,37 @@ its shot.
 It's only tested that a restore removes first, that it goes through when it should, and that a dry
 run's refusal has the same message as its edit's.
 
-**Checked as it runs:**
-- On every read, the catalog's checksum, that its snapshots find their pages, and each page against
-  the checksum that the catalog has for it. A listing or an edit also checks that no shot is stored
-  twice.
-- Before any change, or a listing of today's shots, that `live` is no longer than the catalog says,
-  and that it matches where pages are waiting.
-- On every edit, that each page's shots fit in it. If not, the program would stop before it commits.
+### Checked as it runs
+- Opening a store checks the catalog's checksum, and that its snapshots find their pages. Each page
+  that's read is checked against the checksum that the catalog has for it. A listing or an edit also
+  checks that no shot is stored twice.
+- Any change, and any listing or diff of today's shots, first checks that `live` is no longer than
+  the catalog says, and that it matches where pages are waiting (src/live_checks.stet).
+- Every edit checks that each page's shots fit in it. If not, the program stops before it commits.
 
 The proofs are about calls that return, so they don't rule out such a stop, or running out of
 memory.
 
-**Only tested:**
-- That changes are whole and lasting, and that commands take turns and shut no other out. The tests
-  simulate kills, power cuts, failing disks and commands that race, and also kill the real program
-  and run it among steady listings and edits.
-- That each command joins the proved parts up rightly, such as `list --at` reading the snapshot that
-  was named. Generated histories of commands are compared with a plain model.
-- That a damaged or missing file is reported, that putting back one file alone loses no shot or
-  copy unreported within the limits above, and that a catalog from the first release still reads.
-- That a command keeps to one store, even if its folder is swapped for another meanwhile.
-- Reading CSV, the command line and the printed tables.
+### Only tested
+- Changes are whole and lasting, and commands take turns and shut no other out. The tests simulate
+  kills, power cuts, failing disks and commands that race. They also kill the real program, and run
+  it among steady listings and edits.
+- Each command joins the proved parts up rightly, so that `list --at` reads the snapshot that was
+  named, for instance. Generated histories of commands are compared with a plain model.
+- A damaged or missing file is reported. Putting back one file alone loses no shot or copy
+  unreported, within the limits above. A catalog from the first release still reads.
+- A command keeps to the store that it opened, even if its folder is renamed or replaced meanwhile.
+- CSV files and the command line are read rightly, and the tables are printed rightly.
+
+## Working on it
+Read SPEC.md for the brief, and NOTES.md for the rules that a change has to keep. A change has to
+pass `stet prove --thorough`, and then `stet test --thorough --scripts`.
+
+A command goes from src/main.stet to src/commands.stet, which edits the shot list in memory and
+hands the changed pages to src/pager.stet. The pager asks the catalog what to copy and what to give
+up, and is the only code that writes to the store. A file whose name ends in `_rules` has the terms
+that its module's claims use, and one that ends in `_lemmas` has the longer steps of their proofs.
+
+A module's own tests are beside it. Those in src/scenes/ run whole commands on a simulated machine,
+with a file for each topic. The scripts in test/ run the built program, and one of them runs the
+session at the top of this page.
