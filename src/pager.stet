@@ -29,8 +29,8 @@ pub type StoreError =
   | commit_failed(io.Error)  // The new record may have replaced the old one all the same.
   | unfinished_shrink(io.Error, given_up: List<Snapshot>)  // It's committed, but not in place.
 
-// An open store. It holds its turn until it's dropped. It keeps the open folder and not
-// its path, which may come to name another store.
+// An open store. It holds its turn until it's dropped. It keeps the open folder and not its path,
+// which may come to name another store. `saved` is what its catalog file holds.
 pub type Pager { folder: io.Folder, turn: Turn, live: io.File, side: io.File, saved: CatalogFile }
 
 pub fn Pager.catalog(self) -> read Catalog { @saved.record.catalog }
