@@ -248,7 +248,6 @@ pub fn Catalog.shrink(edit self, capacity: Size) -> ShrinkPlan {
 
   proof eviction.all_stay_if_they_fit(versions, old @snapshots, capacity)
   prove every lost in given_up { not kept.has(lost) and versions.size > capacity }
-  prove given_up.is_empty() or versions.size > capacity
   side_area.free_unneeded(edit @slots, kept)
   origins = side_area.pack(edit @slots, capacity)
   @capacity = capacity

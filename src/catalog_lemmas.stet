@@ -143,11 +143,6 @@ proof fn shrink_keeps_pages(before: Catalog, after: Catalog, origins: Map<Size, 
 
   prove every snapshot in after.snapshots {
     every page in 0..snapshot.page_count { page_follows(before, after, snapshot.id, page, origins) }
-  } by {
-    if after.location_of(snapshot.id, page)?.place is some(:side(slot))
-        and after.slots[slot] is some(held) {
-      copy_is_found(before, snapshot, origins.get(slot) else slot, held)
-    }
   }
 }
 

@@ -93,6 +93,8 @@ pub fn preserve(
   }
 
   prove every held in copies { replaced.has(held) and is_read(held.readers, snapshots) }
+
+  // The copies that are left out served none of the snapshots.
   prove every snapshot in snapshots {
     every page: Size {
       copies.count(held => is_copy_for(held, snapshot.id, page))
@@ -101,6 +103,8 @@ pub fn preserve(
   }
 
   moves = store(edit slots, copies)
+
+  // Each copy is now in the slot that its move names.
   prove every i, held in copies {
     slots[moves[i].slot] == held and moves.has(Move { page: held.page, slot: moves[i].slot })
   }
